@@ -19,6 +19,11 @@ pub type Pile { pub readonly crossings: List<Crossing>, loads: List<Bundle> }
       any c in @crossings { c.lower == a and @loads[c.upper].has(b) }
     }
   }
+  claim every a: Stick, b: Stick {
+    if a != b and @loads[a].has(b) {
+      any c in @crossings { c.upper == b }
+    }
+  }
   // Sticks never rest on each other in a circle.
   claim every a: Stick, b: Stick {
     if @loads[a].has(b) and @loads[b].has(a) { a == b }
@@ -42,6 +47,10 @@ pub fn Pile.load(self, stick: Stick) -> Bundle { @loads[stick] }
 
 // Whether `upper` rests on `lower`, directly or through other sticks.
 pub fn Pile.rests_on(self, upper: Stick, lower: Stick) -> Bool {
+  claim if result {
+    any c in @crossings { c.upper == upper }
+  }
+
   upper != lower and @loads[lower].has(upper)
 }
 

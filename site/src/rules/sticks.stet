@@ -36,6 +36,18 @@ pub fn Bundle.includes(self, other: Bundle) -> Bool {
 
 pub fn Bundle.sticks(self) -> List<Stick> { first_sticks(max_sticks).filter(stick => @has(stick)) }
 
+// Each stick counts once, since a bundle can't have one twice.
+pub fn Bundle.weight(self, weights: Weights) -> Int {
+  claim result == range_list(0, weights.size).sum(at => if @has(at) { weights[at] } else { 0 })
+
+  var total = 0
+  for stick in 0..weights.size {
+    if @has(stick) { total += weights[stick] }
+  }
+
+  total
+}
+
 // The sticks of a nest that has this many.
 pub fn first_sticks(count: Size) -> List<Stick> {
   require count <= max_sticks

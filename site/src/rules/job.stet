@@ -1,0 +1,129 @@
+// The job of moving one nest: first some lifts, and then taking it apart.
+import ./nest { Nest, Reading }
+import ./sticks { Stick, max_sticks }
+
+pub type Job {
+  pub readonly nest: Nest,
+  pub readonly lifts_allowed: Size,
+  pub readonly readings: List<Reading> = [],
+  pub readonly taken: List<Stick> = [],
+  pub readonly spilled_by: Stick? = none,
+}
+  // The scale is used no more than is allowed, and it never lies.
+  claim @readings.size <= @lifts_allowed
+  claim every reading in @readings { reading == @nest.reading(reading.stick) }
+  // No stick is ever left in the air, with one that held it up gone.
+  claim every lower in @taken {
+    every upper: Stick {
+      if @nest.pile.rests_on(upper, lower) { @taken.has(upper) }
+    }
+  }
+
+pub fn Job.new(take nest: Nest, lifts_allowed: Size) -> Job { Job { nest, lifts_allowed } }
+
+pub fn Job.lifts_left(self) -> Int { @lifts_allowed - @readings.size }
+
+pub fn Job.is_lifted(self, stick: Stick) -> Bool { @readings.any(it => it.stick == stick) }
+
+pub fn Job.is_in_nest(self, stick: Stick) -> Bool {
+  stick < @nest.weights.size and not @taken.has(stick)
+}
+
+pub fn Job.is_untouched(self) -> Bool { @taken.is_empty() and @spilled_by is none }
+
+pub fn Job.is_cleared(self) -> Bool { @nest.sticks().all(stick => @taken.has(stick)) }
+
+pub fn Job.is_over(self) -> Bool { @spilled_by is not none or @is_cleared() }
+
+// Whether a stick that's still in the nest rests on this one.
+pub fn Job.is_burdened(self, stick: Stick) -> Bool {
+  claim result == any upper: Stick { @is_in_nest(upper) and @nest.pile.rests_on(upper, stick) }
+
+  @nest.sticks().any(upper => @is_in_nest(upper) and @nest.pile.rests_on(upper, stick))
+}
+
+// The sticks that fell when the nest was spilled.
+pub fn Job.fallen(self) -> List<Stick> {
+  pulled = @spilled_by else return []
+  @nest.sticks().filter(upper => @is_in_nest(upper) and @nest.pile.rests_on(upper, pulled))
+}
+
+// The scale is put away once a stick has been taken, and it's never spent twice on one stick.
+pub fn Job.can_lift(self, stick: Stick) -> Bool {
+  @is_untouched() and @lifts_left() > 0 and @is_in_nest(stick) and not @is_lifted(stick)
+}
+
+pub fn Job.lift(edit self, stick: Stick) {
+  claim if (old self).can_lift(stick) {
+    identical(self, Job { ..old self, readings: @readings })
+      and @readings == old @readings + [@nest.reading(stick)]
+  } else {
+    identical(self, old self)
+  }
+
+  if @can_lift(stick) { @readings.push(@nest.reading(stick)) }
+}
+
+// An unburdened stick comes away, and any other spills the nest.
+pub fn Job.pull(edit self, stick: Stick) {
+  claim identical(@nest, old @nest) and @readings == old @readings
+  claim if old @spilled_by is not none or not (old self).is_in_nest(stick) {
+    identical(self, old self)
+  } else if (old self).is_burdened(stick) {
+    @spilled_by == stick and @taken == old @taken
+  } else {
+    @spilled_by is none and @taken == old @taken + [stick]
+  }
+
+  if @spilled_by is not none or not @is_in_nest(stick) { return }
+  if @is_burdened(stick) { @spilled_by = stick } else { @taken.push(stick) }
+}
+
+pub fn Job.pull_in_order(edit self, order: [Stick]) {
+  // Any order that always takes an unburdened stick clears the nest.
+  spec is_careful = old @spilled_by is none and every at, lower in order {
+    every upper: Stick {
+      if old @nest.pile.rests_on(upper, lower) { order[..at].has(upper) }
+    }
+  }
+
+  spec is_complete = every stick in 0..old @nest.weights.size { order.has(stick) }
+  claim if is_careful { @spilled_by is none }
+  claim if is_careful and is_complete { @is_cleared() }
+
+  for at, stick in order {
+    invariant identical(@nest, old @nest)
+    invariant if is_careful {
+      @spilled_by is none and every pulled in order[..at] { not @is_in_nest(pulled) }
+    }
+
+    @pull(stick)
+  }
+}
+
+// A nest is never stuck. If any of its first `count` sticks is left, this finds one of them on
+// which none of the others rests.
+spec fn topmost(job: Job, count: Int) -> Stick? {
+  require 0 <= count <= max_sticks
+  claim if result is some(top) {
+    job.is_in_nest(top) and every other in 0..count {
+      not (job.is_in_nest(other) and job.nest.pile.rests_on(other, top))
+    }
+  } else {
+    every other in 0..count { not job.is_in_nest(other) }
+  }
+
+  if count == 0 { return none }
+  (last, earlier) = (count - 1, topmost(job, count - 1))
+  if not job.is_in_nest(last) { return earlier }
+  if earlier is some(top) and not job.nest.pile.rests_on(last, top) { top } else { last }
+}
+
+pub proof fn some_stick_is_unburdened(job: Job) {
+  claim job.is_cleared()
+    or any stick: Stick { job.is_in_nest(stick) and not job.is_burdened(stick) }
+
+  if topmost(job, max_sticks) is some(top) {
+    prove job.is_in_nest(top) and not job.is_burdened(top)
+  }
+}
