@@ -11,7 +11,9 @@ pub type Job {
 }
   // The scale is used no more than is allowed, and it never lies.
   claim @readings.size <= @lifts_allowed
-  claim every reading in @readings { reading == @nest.reading(reading.stick) }
+  claim every reading in @readings {
+    reading.stick < @nest.weights.size and reading == @nest.reading(reading.stick)
+  }
   // No stick is ever left in the air, with one that held it up gone.
   claim every lower in @taken {
     every upper: Stick {

@@ -34,6 +34,16 @@ pub fn Bundle.includes(self, other: Bundle) -> Bool {
   (@bits | other.bits) == @bits
 }
 
+// Whether a nest of `count` sticks has all of these.
+pub fn Bundle.is_within(self, count: Size) -> Bool {
+  require count <= max_sticks
+  claim result == every stick: Stick {
+    if @has(stick) { stick < count }
+  }
+
+  (@bits >> count) == 0
+}
+
 pub fn Bundle.sticks(self) -> List<Stick> { first_sticks(max_sticks).filter(stick => @has(stick)) }
 
 // Each stick counts once, since a bundle can't have one twice.
