@@ -1,0 +1,62 @@
+// What to do next, and the buttons for it.
+import ./play
+import ./woods { name, names }
+
+pub view Controls() {
+  <div class="controls" tabindex="-1">
+    <div class="words" role="status">
+      <h2>{heading()}</h2>
+      <p>
+        {if play.remark.is_empty() { guidance() } else { play.remark }}
+      </p>
+    </div>
+    <div class="row"><Buttons/></div>
+  </div>
+}
+
+fn heading() -> Text {
+  match play.phase {
+    :weighing => "{play.job.lifts_left().with_noun("lift", "lifts")} left"
+    :dismantling => "{(play.weights.size - play.job.taken.size).with_noun("stick", "sticks")} to go"
+    :cleared => "Not a twig dropped!"
+    :spilled => "The nest spilled"
+  }
+}
+
+fn guidance() -> Text {
+  if play.job.spilled_by is some(pulled) {
+    return "{name(pulled)} was still holding up {names(play.job.fallen())}."
+  }
+
+  match play.phase {
+    :cleared => "You moved {play.weights.size} sticks with {play.job.readings.size.with_noun("lift", "lifts")}."
+    :weighing if play.job.lifts_left() == 0 =>
+      "Work out what rests on what, and then dismantle the nest."
+    :weighing =>
+      "Choose a stick to hook it to the scale. Those with a red ribbon are the ones to start with."
+    else => "Choose a stick that has nothing resting on it."
+  }
+}
+
+view Buttons() {
+  match play.phase {
+    :weighing => <button
+      class.primary={play.job.lifts_left() == 0}
+      on.click={play.set_scale_away(true)}
+    >
+      "Dismantle the nest"
+    </button>
+    :dismantling => if play.job.is_untouched() {
+      <button on.click={play.set_scale_away(false)}>"Back to the scale"</button>
+    }
+    :spilled => <button class="primary" on.click={play.climb(play.round.roof)}>
+      "Try another nest"
+    </button>
+    :cleared => {
+      if play.round.roof.next() is some(next) {
+        <button class="primary" on.click={play.climb(next)}>"On to the {next.title}"</button>
+      }
+      <button on.click={play.climb(play.round.roof)}>"Try another nest"</button>
+    }
+  }
+}

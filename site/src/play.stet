@@ -1,0 +1,75 @@
+// The round that's being played, and all that the player can do to it.
+import ./rules/nest { Reading }
+import ./rules/roofs { Roof }
+import ./rules/round { Round, seed_count }
+import ./rules/sticks { Stick }
+import ./woods { name }
+
+pub type Phase = weighing | dismantling | cleared | spilled
+
+// Everyone begins with the same nest.
+const first_seed = 15
+
+pub var round = Round(:bakery, first_seed)
+var is_scale_away = false
+
+// The reading that's on the dial.
+pub var hooked: Reading? = none
+
+// What the page has to say about the player's last move.
+pub var remark = ""
+
+pub live job = @round.job
+pub live weights = @job.nest.weights
+
+pub live phase: Phase = if @job.spilled_by is not none {
+  :spilled
+} else if @job.is_cleared() {
+  :cleared
+} else if @is_scale_away or not @job.is_untouched() {
+  :dismantling
+} else {
+  :weighing
+}
+
+fn begin(take next: Round) {
+  @round = next
+  @is_scale_away = false
+  @hooked = none
+  @remark = ""
+}
+
+pub fn climb(roof: Roof) { begin(Round(roof, Random.below(seed_count))) }
+
+pub fn choose(stick: Stick) {
+  match @phase {
+    :weighing => lift(stick)
+    :dismantling => pull(stick)
+    :cleared | :spilled => return
+  }
+}
+
+// A stick that has been lifted already goes back on the scale for free.
+fn lift(stick: Stick) {
+  @round.job.lift(stick)
+  reading = @job.readings.first_where(it => it.stick == stick) else {
+    @remark = "You have no lifts left, so {name(stick)} stays where it is."
+    return
+  }
+
+  @hooked = reading
+  burden = reading.total - @weights[stick]
+  @remark = "The scale reads {reading.total} oz. {name(stick)} weighs {@weights[stick]}, so "
+    + if burden == 0 { "nothing rests on it." } else { "{burden} oz came up with it." }
+}
+
+fn pull(stick: Stick) {
+  @round.job.pull(stick)
+  @remark = if @job.is_over() { "" } else { "{name(stick)} came away cleanly." }
+}
+
+pub fn set_scale_away(is_away: Bool) {
+  @is_scale_away = is_away
+  @hooked = none
+  @remark = ""
+}
