@@ -1,4 +1,6 @@
+import widgets/toasts
 import ./controls { Controls }
+import ./notebook/notebook { Notebook }
 import ./play
 import ./scene/scene { Scene }
 
@@ -11,6 +13,8 @@ view Page() {
         <Scene/>
         <Controls/>
       </section>
+      <Notebook/>
     </main>
+    <toasts.ToastList/>
   </div>
 }

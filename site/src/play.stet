@@ -1,5 +1,7 @@
 // The round that's being played, and all that the player can do to it.
+import extra/undo
 import ./rules/nest { Reading }
+import ./rules/pile { Pile }
 import ./rules/roofs { Roof }
 import ./rules/round { Round, seed_count }
 import ./rules/sticks { Stick }
@@ -12,6 +14,7 @@ const first_seed = 15
 
 pub var round = Round(:bakery, first_seed)
 var is_scale_away = false
+pub var history = undo.History<Pile>.new()
 
 // The reading that's on the dial.
 pub var hooked: Reading? = none
@@ -20,6 +23,7 @@ pub var hooked: Reading? = none
 pub var remark = ""
 
 pub live job = @round.job
+pub live drawing = @round.drawing
 pub live weights = @job.nest.weights
 
 pub live phase: Phase = if @job.spilled_by is not none {
@@ -34,6 +38,7 @@ pub live phase: Phase = if @job.spilled_by is not none {
 
 fn begin(take next: Round) {
   @round = next
+  @history.clear()
   @is_scale_away = false
   @hooked = none
   @remark = ""
@@ -72,4 +77,13 @@ pub fn set_scale_away(is_away: Bool) {
   @is_scale_away = is_away
   @hooked = none
   @remark = ""
+}
+
+// Once the round is over, the drawing stays as it was.
+pub fn redraw(next: Pile) {
+  if not @job.is_over() { @history.change(edit @round.drawing, it => it = copy next) }
+}
+
+pub fn undo_drawing() {
+  if not @job.is_over() { @history.undo(edit @round.drawing) }
 }

@@ -71,3 +71,18 @@ pub fn Pile.add(edit self, crossing: Crossing) -> Bool {
   @crossings.push(crossing)
   true
 }
+
+pub fn Pile.without(self, crossing: Crossing) -> Pile {
+  Pile.of(@crossings.filter(other => other != crossing))
+}
+
+// Lays these sticks on `lower`, in place of whatever lay directly on it.
+pub fn Pile.with_load(self, lower: Stick, load: Bundle) -> Pile {
+  kept = @crossings.filter(crossing => crossing.lower != lower)
+  Pile.of(kept + load.sticks().map(upper => Crossing { upper, lower }))
+}
+
+// A stick through which `upper` rests on `lower`, if there is one.
+pub fn Pile.between(self, upper: Stick, lower: Stick) -> Stick? {
+  @load(lower).sticks().first_where(middle => middle != lower and @rests_on(upper, middle))
+}
