@@ -1,0 +1,102 @@
+// Arranges a pile on the page, so that each stick is above all those that it rests on.
+import ../point { Point }
+import ../rules/pile { Crossing, Pile }
+import ../rules/sticks { Stick, first_sticks }
+
+pub const width = 500.0
+pub const height = 250.0
+pub const token_width = 46.0
+pub const token_height = 26.0
+
+// Sticks that have no lines wait in a tray along the bottom.
+pub const tray_top = height - 44.0
+
+const widest_gap = 104.0
+const tallest_gap = 80.0
+
+// A line curves toward `bend`, to get round any sticks that are in its way.
+pub data Line { key crossing: Crossing, from: Point, bend: Point, to: Point }
+pub data Layout { places: List<Point>, lines: List<Line>, has_tray: Bool }
+
+pub fn Layout.of(pile: Pile, count: Size) -> Layout {
+  sticks = first_sticks(count)
+  loose = sticks.filter(stick => not pile.crossings.any(c => c.upper == stick or c.lower == stick))
+  rows = rows_of(pile, sticks.filter(stick => not loose.has(stick)))
+  room = if loose.is_empty() { height } else { tray_top }
+  gap = min(tallest_gap, (room - token_height - 16.0) / F64(max(rows.size - 1, 1)))
+
+  var places = List.filled(count, Point { x: 0.0, y: 0.0 })
+  spread(edit places, loose, (tray_top + height) / 2.0, 0.0)
+  for level, row in rows {
+    y = room / 2.0 + gap * (F64(rows.size - 1) / 2.0 - F64(level))
+
+    // The rows of a very tall pile zigzag, to leave room for their lines.
+    lean = if gap > token_height + 12.0 { 0.0 } else if level % 2 == 0 { -1.0 } else { 1.0 }
+    in_order = row.sorted_by(stick => middle_of_supports(pile, places, stick))
+    spread(edit places, in_order, y, lean)
+  }
+
+  // A crossing that follows from others needs no line.
+  shown = pile.crossings.filter(c => pile.between(c.upper, c.lower) is none)
+  Layout { places, lines: shown.map(c => route(c, places)), has_tray: not loose.is_empty() }
+}
+
+pub fn Layout.stick_at(self, point: Point) -> Stick? {
+  Stick.of(try @places.find_where(place => is_over(point, place)))
+}
+
+fn is_over(point: Point, place: Point) -> Bool {
+  (point.x - place.x).abs() < token_width / 2.0 + 2.0
+    and (point.y - place.y).abs() < token_height / 2.0 + 6.0
+}
+
+// The bottom row comes first.
+fn rows_of(pile: Pile, sticks: [Stick]) -> List<List<Stick>> {
+  var left: List<Stick> = sticks, rows = List<List<Stick>>()
+  while not left.is_empty() {
+    row = left.filter(stick => not left.any(lower => pile.rests_on(stick, lower)))
+    left.retain(stick => not row.has(stick))
+    rows.push(row)
+  }
+
+  rows
+}
+
+fn middle_of_supports(pile: Pile, places: [Point], stick: Stick) -> F64 {
+  supports = pile.crossings.filter(c => c.upper == stick).map(c => places[c.lower].x)
+  ((supports.min() else 0.0) + (supports.max() else 0.0)) / 2.0
+}
+
+// A row that leans by -1 or 1 keeps to the left or the right half of the page.
+fn spread(edit places: List<Point>, row: [Stick], y: F64, lean: F64) {
+  room = if lean == 0.0 { width } else { width / 2.0 }
+  for at, stick in row {
+    gap = min(widest_gap, room / F64(row.size))
+    left = (width + (lean - 1.0) * gap * F64(row.size)) / 2.0
+    places[stick] = Point { x: left + gap * (F64(at) + 0.5), y }
+  }
+}
+
+// Takes the straightest of the curves that pass behind the fewest sticks.
+fn route(crossing: Crossing, places: [Point]) -> Line {
+  (upper, lower) = (places[crossing.upper], places[crossing.lower])
+  from = Point { x: upper.x, y: upper.y + token_height / 2.0 - 2.0 }
+  to = Point { x: lower.x, y: lower.y - token_height / 2.0 + 2.0 }
+  others = places.filter(place => place != upper and place != lower)
+  curves = [0.0, 40.0, -40.0, 80.0, -80.0, 130.0, -130.0].map(swerve => {
+    bend = Point { x: (from.x + to.x) / 2.0 + swerve, y: (from.y + to.y) / 2.0 }
+    Line { crossing, from, bend, to }
+  })
+
+  curves.min_by(line => others.count(place => line.passes_behind(place))) else curves[0]
+}
+
+fn Line.passes_behind(self, place: Point) -> Bool {
+  for step in 1..24 {
+    (done, rest) = (F64(step) / 24.0, 1.0 - F64(step) / 24.0)
+    x = rest * rest * @from.x + 2.0 * rest * done * @bend.x + done * done * @to.x
+    if is_over(Point { x, y: rest * @from.y + done * @to.y }, place) { return true }
+  }
+
+  false
+}
