@@ -1,14 +1,26 @@
 // The player's notebook.
+import widgets/tabs
+import ./diagram { Diagram, Sketchpad }
 import ./readings { Readings }
 import ../play
 import ../rules/pile { Pile }
 
+table Sheet | title: Str {
+  truth     | "Under the moss"
+  drawing   | "Your drawing"
+}
+
 pub view Notebook() {
   <section class="notebook" aria-label="Notebook">
-    <header>
-      <h2>"Your drawing"</h2>
-      if not play.job.is_over() { <Erasers/> }
-    </header>
+    if play.job.is_over() {
+      <Comparison/>
+    } else {
+      <header>
+        <h2>"Your drawing"</h2>
+        <Erasers/>
+      </header>
+      <Sketchpad/>
+    }
     <Readings/>
   </section>
 }
@@ -24,4 +36,21 @@ view Erasers() {
   >
     "Clear"
   </button>
+}
+
+view Comparison() {
+  var sheet = Sheet.truth
+
+  <tabs.Tabs
+    id="sheets"
+    aria-label="Piles"
+    items={Sheet.all}
+    selected={@sheet}
+    on.select={@sheet = value}
+  >
+    view label(item) { {item.title} }
+  </tabs.Tabs>
+  <tabs.Panel id="sheets">
+    <Diagram pile={if @sheet == :truth { play.job.nest.pile } else { play.drawing }}/>
+  </tabs.Panel>
 }

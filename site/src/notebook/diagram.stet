@@ -1,0 +1,166 @@
+// A picture of a pile. In the player's own, sticks can be joined by a drag or by choosing two.
+import ./layout { Layout, Line, height, token_height, token_width, tray_top, width }
+import ./pencil
+import ../play
+import ../point { Point }
+import ../rules/pile { Pile }
+import ../rules/sticks { Stick }
+import ../woods { name, wood }
+
+// `pointer` is none until the pointer has left the stick, since till then this may be a click.
+data Drag { stick: Stick, pointer: Point? = none }
+
+pub view Sketchpad() {
+  var picked: Stick? = none
+  var drag: Drag? = none
+
+  // A mouse's drag ends with a click, which mustn't pick the stick.
+  var was_dragged = false
+
+  live plan = Layout.of(play.drawing, play.weights.size)
+
+  fn pick(stick: Stick) {
+    upper = @picked.take() else {
+      @picked = stick
+      return
+    }
+
+    if upper != stick { pencil.toggle(upper, stick) }
+  }
+
+  fn grab(stick: Stick) {
+    @drag = Drag { stick }
+    @was_dragged = false
+  }
+
+  fn follow(event: PointerEvent) {
+    held = @drag else return
+    pointer = Point { x: event.x * width / event.width, y: event.y * height / event.height }
+    if held.pointer is none and @plan.stick_at(pointer) == held.stick { return }
+    @drag = Drag { stick: held.stick, pointer }
+    @picked = none
+  }
+
+  fn release() {
+    held = @drag.take() else return
+    pointer = held.pointer else return
+    @was_dragged = true
+    if @plan.stick_at(pointer) is some(lower) and lower != held.stick {
+      pencil.toggle(held.stick, lower)
+    }
+  }
+
+  fn cancel() {
+    @drag = none
+    @picked = none
+  }
+
+  target = if @drag?.pointer is some(pointer) { @plan.stick_at(pointer) } else { none }
+
+  <svg
+    class="diagram sketchpad"
+    viewBox="0 0 {width} {height}"
+    role="group"
+    aria-label="Your drawing"
+    on.pointermove={follow(event)}
+    on.pointerup={release()}
+    on.pointercancel={cancel()}
+    on.keydown.escape={cancel()}
+    on.click={if event.target_is_self { cancel() }}
+  >
+    <Tray plan={@plan}/>
+    for line in @plan.lines {
+      <Stroke line={line} on.click={play.redraw(play.drawing.without(line.crossing))}/>
+    }
+    if @drag is some(held) and held.pointer is some(to) {
+      from = @plan.places[held.stick]
+      <path class="pending" d="M {from.x} {from.y} L {to.x} {to.y}"/>
+    }
+    for stick, place in @plan.places key stick {
+      <Token
+        stick={stick}
+        place={place}
+        class.target={target == stick}
+        class.gone={play.job.taken.has(stick)}
+        role="button"
+        tabindex="0"
+        aria-label="Draw {name(stick)}"
+        aria-pressed={@picked == stick}
+        on.pointerdown={if event.button == 0 { grab(stick) }}
+        on.pointermove={}
+        on.click={if not replace(edit @was_dragged, false) { pick(stick) }}
+        on.keydown.enter={pick(stick)}
+        on.keydown.space.prevent={pick(stick)}
+      />
+    }
+  </svg>
+  <p class="caption" aria-live="polite">
+    if @picked is some(upper) {
+      "{name(upper)} rests on… Choose the stick beneath it."
+    } else {
+      "Drag a stick onto one that it rests on. Click a line to rub it out."
+    }
+  </p>
+}
+
+// A pile that can only be looked at.
+pub view Diagram(pile: Pile) {
+  live plan = Layout.of(pile, play.weights.size)
+  live description = @plan.lines.map(line => describe(line)).join(". ")
+
+  <svg
+    class="diagram"
+    viewBox="0 0 {width} {height}"
+    role="img"
+    aria-label="A pile. {@description}"
+  >
+    <Tray plan={@plan}/>
+    for line in @plan.lines { <Stroke line={line}/> }
+    for stick, place in @plan.places key stick {
+      <Token
+        stick={stick}
+        place={place}
+        class.culprit={play.job.spilled_by == stick}
+        class.gone={play.phase == :spilled and play.job.taken.has(stick)}
+      />
+    }
+  </svg>
+}
+
+fn describe(line: Line) -> Text {
+  "{name(line.crossing.upper)} rests on {name(line.crossing.lower)}"
+}
+
+view Tray(plan: Layout) {
+  if plan.lines.is_empty() {
+    <text class="blank" x={width / 2.0} y={tray_top / 2.0}>"Nothing drawn"</text>
+  }
+  if plan.has_tray {
+    <rect class="tray" y={tray_top} width={width} height={height - tray_top}/>
+  }
+}
+
+view Stroke(line: Line, ...g) {
+  curve = "M {line.from.x} {line.from.y} Q {line.bend.x} {line.bend.y} {line.to.x} {line.to.y}"
+  <g class="line" aria-label={describe(line)} ...>
+    <path d={curve} stroke="transparent" stroke-width="16"/>
+    <path d={curve} class="ink"/>
+  </g>
+}
+
+view Token(stick: Stick, place: Point, ...g) {
+  weight = play.weights.get(stick) else return
+  <g class="token" style.transform="translate({place.x}px, {place.y}px)" ...>
+    <rect x="-25" y="-19" width="50" height="38" fill="transparent"/>
+    <rect
+      class="log"
+      x={-token_width / 2.0}
+      y={-token_height / 2.0}
+      width={token_width}
+      height={token_height}
+      rx="11"
+      fill={wood(stick).color}
+    />
+    <text><tspan font-weight="700">{wood(stick).letter}</tspan>" {weight}"</text>
+  </g>
+}

@@ -1,0 +1,78 @@
+import test_tabs { BrowserTab, css, open_tab }
+
+with test_tabs
+
+fn lines(tab: BrowserTab) -> List<Text> {
+  List.filled_by(tab.count(css(".line")), at => {
+    tab.attribute(css(".line:nth-of-type({at + 1})"), "aria-label") else ""
+  })
+}
+
+fn join(tab: BrowserTab, upper: Str, lower: Str) {
+  tab.click("Draw {upper}")
+  tab.click("Draw {lower}")
+}
+
+test "choosing two sticks draws the first on the second, and doing it again rubs that out" {
+  tab = open_tab("/")
+  tab.click("Lift Birch")
+  join(tab, "Alder", "Birch")
+  expect lines(tab) == ["Alder rests on Birch"] and tab.texts(css(".tally")) == ["Adds up"]
+  expect tab.bounding_box("Draw Alder").y < tab.bounding_box("Draw Birch").y
+  expect tab.texts(css(".token")) == ["A 3", "B 7", "C 12"]
+  tab.press_in("Draw Alder", "enter")
+  tab.press_in("Draw Birch", "space")
+  expect lines(tab) == []
+}
+
+test "a drag draws one line, leaves nothing picked, and a click rubs the line out" {
+  tab = open_tab("/")
+  tab.drag("Draw Cedar", "Draw Alder")
+  expect lines(tab) == ["Cedar rests on Alder"]
+  expect tab.count(css(".token[aria-pressed=true]")) == 0
+  tab.point_at(css(".sketchpad"), 250.0, 103.0)
+  tab.pointer_down()
+  tab.pointer_up()
+  expect lines(tab) == []
+}
+
+test "a gesture that's given up or interrupted draws nothing" {
+  tab = open_tab("/")
+  join(tab, "Alder", "Alder")
+  tab.press_in("Draw Birch", "enter")
+  tab.press("escape")
+  tab.click("Draw Cedar")
+  pad = css(".sketchpad")
+  tab.finger_down(pad, 146.0, 228.0)
+  tab.finger_move(pad, 250.0, 228.0)
+  expect tab.count(css(".pending")) == 1
+  tab.cancel_touch()
+  tab.finger_down(pad, 146.0, 228.0)
+  tab.finger_move(pad, 250.0, -40.0)
+  tab.finger_up()
+  expect lines(tab) == [] and tab.count(css(".pending")) == 0
+}
+
+test "a stick counts once through any routes, and a circle is refused" {
+  tab = open_tab("/")
+  for step in ["Lift Cedar", "Alder on Cedar", "Birch on Cedar"] { tab.click(step) }
+  join(tab, "Alder", "Birch")
+  join(tab, "Cedar", "Alder")
+  expect tab.is_visible("You've drawn Alder on Cedar, and sticks never rest in a circle.")
+  tab.click("Alder on Cedar")
+  expect tab.is_visible("You've drawn Alder on Cedar through Birch.")
+  expect lines(tab) == ["Birch rests on Cedar", "Alder rests on Birch"]
+  expect tab.texts(css(".tally")) == ["Adds up"]
+}
+
+test "the real pile is shown only at the end, beside the drawing" {
+  tab = open_tab("/")
+  join(tab, "Cedar", "Alder")
+  tab.click("Dismantle the nest")
+  expect not tab.is_visible("Under the moss")
+  tab.click("Take Cedar")
+  expect tab.is_visible("Under the moss") and tab.texts(css(".culprit")) == ["C 12"]
+  expect lines(tab).sorted() == ["Alder rests on Birch", "Birch rests on Cedar"]
+  tab.click("Your drawing")
+  expect lines(tab) == ["Cedar rests on Alder"]
+}
