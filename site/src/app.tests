@@ -44,3 +44,27 @@ test "the scale can be fetched back until a stick has been taken" {
   for step in ["Dismantle the nest", "Take Alder"] { tab.click(step) }
   expect not tab.is_visible("Back to the scale")
 }
+
+test "the hints lead through a nest, and give their reasons" {
+  tab = open_tab("/")
+  for (hint, step) in [
+    ("Lift Birch, which has a ribbon.", "Lift Birch"),
+    ("Only Alder can have come up with Birch. Draw that.", "Dismantle the nest"),
+    (
+      "Alder is safe to take. It came up with Birch. Anything on it would have too, and nothing else that's left did.",
+      "Take Alder",
+    ),
+    ("Birch is safe to take. No stick that's left came up with it.", "Take Birch"),
+    ("Cedar is safe to take. It's the last one.", "Take Cedar"),
+  ] {
+    tab.click("Hint")
+    expect tab.texts(css(".remark")) == [hint]
+    tab.click(step)
+  }
+}
+
+test "a hint doesn't peek under the moss when the lifts were wasted" {
+  tab = open_tab("/")
+  for step in ["Lift Cedar", "Dismantle the nest", "Hint"] { tab.click(step) }
+  expect tab.has_text(css(".remark"), "You may have to trust to luck.")
+}

@@ -1,16 +1,24 @@
 // What to do next, and the buttons for it.
+import icons { Icon }
 import ./play
+import ./sweep
 import ./woods { name, names }
 
 pub view Controls() {
   <div class="controls" tabindex="-1">
     <div class="words" role="status">
       <h2>{heading()}</h2>
-      <p>
-        {if play.remark.is_empty() { guidance() } else { play.remark }}
-      </p>
+      if not play.remark.is_empty() { <p class="remark">{play.remark}</p> }
+      <p class="guidance">{guidance()}</p>
     </div>
-    <div class="row"><Buttons/></div>
+    <div class="row">
+      <Buttons/>
+      if not play.job.is_over() {
+        <button class="ghost end" on.click={play.ask_for_hint()}>
+          <Icon name={icons.lightbulb}/>"Hint"
+        </button>
+      }
+    </div>
   </div>
 }
 
@@ -31,9 +39,8 @@ fn guidance() -> Text {
   match play.phase {
     :cleared => "You moved {play.weights.size} sticks with {play.job.readings.size.with_noun("lift", "lifts")}."
     :weighing if play.job.lifts_left() == 0 =>
-      "Work out what rests on what, and then dismantle the nest."
-    :weighing =>
-      "Choose a stick to hook it to the scale. Those with a red ribbon are the ones to start with."
+      "Mark which sticks came up, work out a safe order, and then dismantle the nest."
+    :weighing => sweep.lesson(play.round.roof)
     else => "Choose a stick that has nothing resting on it."
   }
 }

@@ -1,10 +1,12 @@
 // The round that's being played, and all that the player can do to it.
 import extra/undo
+import ./rules/advice { advise }
 import ./rules/nest { Reading }
 import ./rules/pile { Pile }
 import ./rules/roofs { Roof }
 import ./rules/round { Round, seed_count }
 import ./rules/sticks { Stick }
+import ./sweep
 import ./woods { name }
 
 pub type Phase = weighing | dismantling | cleared | spilled
@@ -86,4 +88,9 @@ pub fn redraw(next: Pile) {
 
 pub fn undo_drawing() {
   if not @job.is_over() { @history.undo(edit @round.drawing) }
+}
+
+pub fn ask_for_hint() {
+  @round.had_hint = true
+  @remark = sweep.hint(advise(@round, @phase == :weighing))
 }

@@ -9,7 +9,14 @@ pub const seed_count = 1_000_000
 
 pub type Seed = Int where 0 <= it < seed_count
 
-pub data Round { roof: Roof, seed: Seed, ribbons: List<Stick>, job: Job, drawing: Pile = Pile() }
+pub data Round {
+  roof: Roof,
+  seed: Seed,
+  ribbons: List<Stick>,
+  job: Job,
+  drawing: Pile = Pile(),
+  had_hint: Bool = false,
+}
 
 pub fn Round.new(roof: Roof, seed: Seed) -> Round {
   Puzzle { nest, ribbons } = build(roof, seed)

@@ -1,0 +1,53 @@
+// What the chimney sweep would do next. He knows only what the player does.
+import ./clues { Clue, are_enough, deduce, rival, safe_stick }
+import ./job { Job }
+import ./round { Round }
+import ./sticks { Bundle, Stick }
+
+pub type Advice =
+  | lift_ribbon(stick: Stick)
+  | lift_in_doubt(stick: Stick, rival: Stick)
+  | draw(stick: Stick, load: Bundle)
+  | pull(stick: Stick, came_up_with: List<Stick>)
+  | guess
+
+pub fn advise(round: Round, is_weighing: Bool) -> Advice {
+  known = deduce(round.job.nest.weights, round.job.readings)
+  lift = next_lift(round, known)
+  if lift is some(:lift_ribbon(stick)) { return :lift_ribbon(stick) }
+  if is_weighing and undrawn_load(round, known) is some(advice) { return advice }
+  if lift is some(advice) { return advice }
+  stick = certainly_free(round.job) else return :guess
+  lifts_with_it = known.filter(clue => clue.ways.all(way => way.has(stick)))
+  :pull(stick, lifts_with_it.map(clue => clue.stick))
+}
+
+fn certainly_free(job: Job) -> Stick? {
+  // A stick that the sweep calls safe never spills the nest.
+  claim if result is some(stick) { job.is_in_nest(stick) and not job.is_burdened(stick) }
+
+  left = job.nest.sticks().filter(stick => job.is_in_nest(stick))
+  safe_stick(deduce(job.nest.weights, job.readings), left)
+}
+
+fn next_lift(round: Round, known: [Clue]) -> Advice? {
+  sticks = round.job.nest.sticks()
+  if are_enough(known, sticks) { return none }
+  for stick in round.ribbons {
+    if round.job.can_lift(stick) { return :lift_ribbon(stick) }
+  }
+
+  for stick in sticks {
+    if round.job.can_lift(stick) and rival(known, stick, sticks) is some(other) {
+      return :lift_in_doubt(stick, other)
+    }
+  }
+
+  none
+}
+
+fn undrawn_load(round: Round, known: [Clue]) -> Advice? {
+  clue =
+    try known.first_where(it => it.ways.size == 1 and it.ways[0] != round.drawing.load(it.stick))
+  :draw(clue.stick, clue.ways[0])
+}
