@@ -62,12 +62,13 @@ pub view Sketchpad() {
     viewBox="0 0 {width} {height}"
     role="group"
     aria-label="Your drawing"
+    aria-description={describe_all(@plan)}
     on.pointermove={follow(event)}
     on.pointerup={release()}
     on.pointercancel={cancel()}
     on.keydown.escape={cancel()}
-    on.click={if event.target_is_self { cancel() }}
   >
+    <rect role="presentation" width={width} height={height} fill="transparent" on.click={cancel()}/>
     <Tray plan={@plan}/>
     for line in @plan.lines {
       <Stroke line={line} on.click={play.redraw(play.drawing.without(line.crossing))}/>
@@ -81,7 +82,7 @@ pub view Sketchpad() {
         stick={stick}
         place={place}
         class.target={target == stick}
-        class.gone={play.job.taken.has(stick)}
+        class.gone={play.job.taken.has(Stick(stick))}
         role="button"
         tabindex="0"
         aria-label="Draw {name(stick)}"
@@ -106,13 +107,12 @@ pub view Sketchpad() {
 // A pile that can only be looked at.
 pub view Diagram(pile: Pile) {
   live plan = Layout.of(pile, play.weights.size)
-  live description = @plan.lines.map(line => describe(line)).join(". ")
 
   <svg
     class="diagram"
     viewBox="0 0 {width} {height}"
     role="img"
-    aria-label="A pile. {@description}"
+    aria-label="A pile. {describe_all(@plan)}"
   >
     <Tray plan={@plan}/>
     for line in @plan.lines { <Stroke line={line}/> }
@@ -120,8 +120,8 @@ pub view Diagram(pile: Pile) {
       <Token
         stick={stick}
         place={place}
-        class.culprit={play.job.spilled_by == stick}
-        class.gone={play.phase == :spilled and play.job.taken.has(stick)}
+        class.culprit={play.job.spilled_by == Stick(stick)}
+        class.gone={play.phase == :spilled and play.job.taken.has(Stick(stick))}
       />
     }
   </svg>
@@ -130,6 +130,8 @@ pub view Diagram(pile: Pile) {
 fn describe(line: Line) -> Text {
   "{name(line.crossing.upper)} rests on {name(line.crossing.lower)}"
 }
+
+fn describe_all(plan: Layout) -> Text { plan.lines.map(describe).join(". ") }
 
 view Tray(plan: Layout) {
   if plan.lines.is_empty() {
@@ -142,7 +144,7 @@ view Tray(plan: Layout) {
 
 view Stroke(line: Line, ...g) {
   curve = "M {line.from.x} {line.from.y} Q {line.bend.x} {line.bend.y} {line.to.x} {line.to.y}"
-  <g class="line" aria-label={describe(line)} ...>
+  <g class="line" role="presentation" data-meaning={describe(line)} ...>
     <path d={curve} stroke="transparent" stroke-width="16"/>
     <path d={curve} class="ink"/>
   </g>

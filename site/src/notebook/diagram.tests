@@ -4,7 +4,7 @@ with test_tabs
 
 fn lines(tab: BrowserTab) -> List<Text> {
   List.filled_by(tab.count(css(".line")), at => {
-    tab.attribute(css(".line:nth-of-type({at + 1})"), "aria-label") else ""
+    tab.attribute(css(".line:nth-of-type({at + 1})"), "data-meaning") else ""
   })
 }
 
