@@ -1,5 +1,6 @@
 // What to do next, and the buttons for it.
 import icons { Icon }
+import ./links
 import ./play
 import ./sweep
 import ./woods { name, names }
@@ -13,8 +14,15 @@ pub view Controls() {
     </div>
     <div class="row">
       <Buttons/>
+      <button
+        class="ghost end"
+        aria-label="Share this nest"
+        on.click={links.share(play.round.roof, play.round.seed)}
+      >
+        <Icon name={icons.link}/><span class="wide-only">"Share"</span>
+      </button>
       if not play.job.is_over() {
-        <button class="ghost end" on.click={play.ask_for_hint()}>
+        <button class="ghost" on.click={play.ask_for_hint()}>
           <Icon name={icons.lightbulb}/>"Hint"
         </button>
       }

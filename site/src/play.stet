@@ -1,10 +1,14 @@
 // The round that's being played, and all that the player can do to it.
+import router
+import storage
 import extra/undo
+import ./links { linked_nest }
 import ./rules/advice { advise }
 import ./rules/nest { Reading }
 import ./rules/pile { Pile }
 import ./rules/roofs { Roof }
 import ./rules/round { Round, seed_count }
+import ./rules/save { Save }
 import ./rules/sticks { Stick }
 import ./sweep
 import ./woods { name }
@@ -12,9 +16,9 @@ import ./woods { name }
 pub type Phase = weighing | dismantling | cleared | spilled
 
 // Everyone begins with the same nest.
-const first_seed = 15
+live saved = storage.slot("round", Save { roof: :bakery, seed: 15 })
 
-pub var round = Round(:bakery, first_seed)
+pub var round = opening_round()
 var is_scale_away = false
 pub var history = undo.History<Pile>.new()
 
@@ -36,6 +40,23 @@ pub live phase: Phase = if @job.spilled_by is not none {
   :dismantling
 } else {
   :weighing
+}
+
+fn opening_round() -> Round {
+  save = @saved.value
+  (roof, seed) = linked_nest() else return save.replayed()
+  if (roof, seed) == (save.roof, save.seed) { save.replayed() } else { Round(roof, seed) }
+}
+
+// If a link stayed in the address, a reload would go back to its nest from a later one.
+task forget_link {
+  if linked_nest() is not none { router.replace("/") }
+}
+
+task keep_round {
+  restart on @round
+
+  @saved.set(Save.of(@round))
 }
 
 fn begin(take next: Round) {

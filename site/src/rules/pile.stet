@@ -1,8 +1,10 @@
 // What rests on what. Both the hidden pile and the player's drawing of it are a Pile.
+import json { Json }
 import ./sticks { Bundle, Stick, max_sticks }
 
 // The upper stick lies directly on the lower one.
 pub data Crossing { upper: Stick, lower: Stick }
+pub Crossing is Json
 
 // A stick's load is all that comes up when it's lifted, which includes the stick itself.
 pub type Pile { pub readonly crossings: List<Crossing>, loads: List<Bundle> }

@@ -1,4 +1,5 @@
 // The village's roofs, from the easiest to the hardest.
+import json { Json }
 
 // `most_ways` is the most sets of sticks that may add up to any one reading.
 pub table Roof | title: Str | sticks: Size | ribbons: Size | lifts: Size | most_ways: Size {
@@ -11,5 +12,7 @@ pub table Roof | title: Str | sticks: Size | ribbons: Size | lifts: Size | most_
   abbey        | "Abbey"    | 9            | 3             | 4           | 3
   castle       | "Castle"   | 10           | 3             | 5           | 4
 }
+
+pub Roof is Json
 
 pub fn Roof.next(self) -> Roof? { Roof.all.get(Int(self) + 1) }
