@@ -2,6 +2,7 @@
 import icons { Icon }
 import ./links
 import ./play
+import ./rules/feathers { Feather, earned }
 import ./sweep
 import ./woods { name, names }
 
@@ -11,6 +12,7 @@ pub view Controls() {
       <h2>{heading()}</h2>
       if not play.remark.is_empty() { <p class="remark">{play.remark}</p> }
       <p class="guidance">{guidance()}</p>
+      if play.phase == :cleared { <Awards/> }
     </div>
     <div class="row">
       <Buttons/>
@@ -74,4 +76,17 @@ view Buttons() {
       <button on.click={play.climb(play.round.roof)}>"Try another nest"</button>
     }
   }
+}
+
+view Awards() {
+  <ul class="awards" aria-label="Feathers">
+    for feather in Feather.all {
+      is_won = earned(play.round).has(feather)
+      <li class.won={is_won}>
+        <Icon name={icons.feather}/>
+        {feather.title}
+        if not is_won { <span class="sr-only">" (missed)"</span> }
+      </li>
+    }
+  </ul>
 }

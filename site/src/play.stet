@@ -3,7 +3,9 @@ import router
 import storage
 import extra/undo
 import ./links { linked_nest }
+import ./progress
 import ./rules/advice { advise }
+import ./rules/feathers
 import ./rules/nest { Reading }
 import ./rules/pile { Pile }
 import ./rules/roofs { Roof }
@@ -93,6 +95,7 @@ fn lift(stick: Stick) {
 
 fn pull(stick: Stick) {
   @round.job.pull(stick)
+  if @job.is_cleared() { progress.record(@round.roof, feathers.earned(@round).size) }
   @remark = if @job.is_over() { "" } else { "{name(stick)} came away cleanly." }
 }
 
