@@ -21,9 +21,11 @@ test "taking the sticks from the top clears the nest, and leads to the next roof
   tab = open_tab("/")
   for step in ["Lift Birch", "Dismantle the nest", "Take Alder"] { tab.click(step) }
   expect tab.is_visible("2 sticks to go")
+  expect tab.count(css(".moved")) == 1 and tab.count(css(".stork")) == 0
   tab.press_in("Take Birch", "enter")
   tab.press_in("Take Cedar", "space")
   expect tab.is_visible("You moved 3 sticks with 1 lift.")
+  expect tab.count(css(".moved")) == 3 and tab.count(css(".stork")) == 1
   tab.click("On to the Forge")
   expect tab.count(css(".stick")) == 4 and tab.is_visible("2 lifts left")
 }
