@@ -14,7 +14,7 @@
   --brick: #a8402c;
 }
 
-body, .page { background: #f1e7d3 }
+html, body, .page { background: #f1e7d3 }
 h1, h2, h3 { margin: 0; font-family: var(--font-heading); font-weight: 700 }
 h1 { font-size: 1.8rem }
 h2 { font-size: 1.35rem }

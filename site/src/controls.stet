@@ -51,7 +51,7 @@ fn guidance() -> Text {
     :weighing if play.job.lifts_left() == 0 =>
       "Mark which sticks came up, work out a safe order, and then dismantle the nest."
     :weighing => sweep.lesson(play.round.roof)
-    else => "Choose a stick that has nothing resting on it."
+    else => "Choose a stick that has nothing resting on it. Take care, since the moss may hide crossings that you haven't drawn."
   }
 }
 

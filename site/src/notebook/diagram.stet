@@ -99,7 +99,7 @@ pub view Sketchpad() {
     if @picked is some(upper) {
       "{name(upper)} rests on… Choose the stick beneath it."
     } else {
-      "Drag a stick onto one that it rests on. Click a line to rub it out."
+      "Drag a stick onto one it rests on. Click a line to erase it."
     }
   </p>
 }

@@ -22,13 +22,12 @@ view Card(reading: Reading) {
   <li class="reading">
     <header>
       <h3>"{name(reading.stick)} read {reading.total}"</h3>
-      <span class="burden">"its own {own} + {reading.total - own} on top"</span>
+      <span class="burden">"{own} + {reading.total - own} on top"</span>
       <span class="tally" class.even={missing == 0} class.over={missing < 0}>{tally(missing)}</span>
     </header>
+    // Every card has every stick, so a column shows all the lifts that a stick came up in.
     <div class="choices">
-      for upper in play.job.nest.sticks() {
-        if upper != reading.stick { <Choice upper={upper} lower={reading.stick}/> }
-      }
+      for upper in play.job.nest.sticks() { <Choice upper={upper} lower={reading.stick}/> }
     </div>
     if reading.total > own { <Sums reading={reading} burden={reading.total - own}/> }
   </li>
@@ -44,10 +43,12 @@ view Choice(upper: Stick, lower: Stick) {
 
   <button
     class="plain choice"
-    aria-label="{name(upper)} on {name(lower)}"
+    class.hooked={upper == lower}
+    class.gone={play.phase == :dismantling and play.job.taken.has(upper)}
+    aria-label="{name(upper)} on {if upper == lower { "the hook" } else { name(lower) }}"
     aria-description="{weight} oz"
     aria-pressed={play.drawing.rests_on(upper, lower)}
-    disabled={play.job.is_over()}
+    disabled={upper == lower or play.job.is_over()}
     on.click={pencil.toggle(upper, lower)}
   >
     <b style.background-color={wood(upper).color}>{wood(upper).letter}</b>
@@ -61,7 +62,7 @@ view Sums(reading: Reading, burden: Int) {
 
   <details>
     <summary>"{@ways.size.with_noun("way", "ways")} to make {burden}"</summary>
-    <div class="choices">
+    <div class="sums">
       for way in @ways key way.bits {
         above = way.sticks().filter(stick => stick != reading.stick)
         <button

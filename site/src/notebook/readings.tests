@@ -6,8 +6,7 @@ with test_tabs
 test "a card tallies the chosen sticks against its reading" {
   tab = open_tab("/")
   tab.click("Lift Birch")
-  expect tab.texts(css(".reading header > *"))
-    == ["Birch read 10", "its own 7 + 3 on top", "3 to find"]
+  expect tab.texts(css(".reading header > *")) == ["Birch read 10", "7 + 3 on top", "3 to find"]
   tab.click("Cedar on Birch")
   expect tab.texts(css(".tally")) == ["9 too much"]
   tab.click("Cedar on Birch")
@@ -39,4 +38,28 @@ test "Undo doesn't reach back into the last nest" {
   expect tab.is_disabled("Alder on Birch")
   tab.click("Try another nest")
   expect tab.is_disabled("Undo") and tab.count(css(".reading")) == 0
+}
+
+// In this nest, Hazel, Ivy and Juniper are on Alder, and Dogwood and Ivy are on Birch, on Fir.
+test "the cards of a large nest list every sum, and follow each other" {
+  tab = open_tab("/?roof=castle&nest=5")
+  for step in ["Lift Alder", "Lift Fir", "Lift Birch", "3 ways to make 71"] { tab.click(step) }
+  expect tab.texts(css(".reading h3")) == ["Alder read 157", "Fir read 108", "Birch read 78"]
+  expect tab.texts(css(".sum")) == ["A 3 + D 16 + E 22 + F 30", "C 9 + F 30 + G 32", "D 16 + I 55"]
+  for step in ["Birch on Fir", "C 9 + F 30 + G 32"] { tab.click(step) }
+  expect tab.is_visible("That sum doesn't fit with the other lines that you've drawn.")
+  expect tab.texts(css(".tally")) == ["154 to find", "71 to find", "71 to find"]
+  tab.click("D 16 + I 55")
+  expect tab.texts(css(".tally")) == ["154 to find", "Adds up", "Adds up"]
+  expect tab.attribute("Ivy on Fir", "aria-pressed") == "true"
+  for step in ["Dismantle the nest", "Take Ivy"] { tab.click(step) }
+  expect tab.texts(css(".choice.gone b")) == ["I", "I", "I"]
+  expect tab.texts(css(".token.gone")) == ["I 55"]
+}
+
+test "the largest nest fits a phone" {
+  tab = open_tab("/?roof=castle&nest=5")
+  tab.resize(360, 740)
+  for step in ["Lift Gorse", "1 way to make 229"] { tab.click(step) }
+  expect not tab.overflows_horizontally(css("html, .notebook, .reading"))
 }

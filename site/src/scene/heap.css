@@ -6,7 +6,7 @@
 .label { fill: #fffaf0; stroke: #4a3220; stroke-width: 2 }
 .tag text { fill: var(--ink); font-size: 20px; font-weight: 700; text-anchor: middle; dominant-baseline: central }
 
-.stick { cursor: pointer; outline: none; transform-box: fill-box; transform-origin: center; transition: transform 0.3s }
+.stick { opacity: 1; cursor: pointer; outline: none; transform-box: fill-box; transform-origin: center; transition: transform 0.3s }
 .stick[aria-disabled="true"] { pointer-events: none }
 .stick:hover .label { fill: #ffe9a8 }
 .stick:focus-visible .label { fill: #ffe9a8; stroke: #14508c; stroke-width: 5 }
