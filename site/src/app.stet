@@ -1,16 +1,42 @@
+import icons { Icon }
 import widgets/dialog
+import widgets/shortcuts
 import widgets/toasts
 import widgets/tooltips
 import ./controls { Controls }
+import ./help { Help }
 import ./notebook/notebook { Notebook }
 import ./play
 import ./scene/scene { Scene }
 import ./street { Street }
 
+type Command = undo | help
+
+const commands = [
+  shortcuts.Command { id: Command.undo, label: "Undo", keys: "mod+z" },
+  shortcuts.Command { id: Command.help, label: "How to play", keys: "?" },
+]
+
 view Page() {
-  <div class="page light">
+  var shows_help = false
+  var listener = shortcuts.Listener()
+
+  fn run(command: Command) {
+    match command {
+      :undo => play.undo_drawing()
+      :help => @shows_help = true
+    }
+  }
+
+  <div
+    class="page light"
+    on.keydown={if @listener.press(event, commands) is some(command) { run(command) }}
+  >
     <header>
       <h1>"What Rests on What"</h1>
+      <button class="ghost small" on.click={run(:help)}>
+        <Icon name={icons.book_open}/>"How to play"
+      </button>
       <Street/>
     </header>
     // Each nest gets new elements, so that nothing slides over from the one before.
@@ -21,6 +47,7 @@ view Page() {
       </section>
       <Notebook/>
     </main>
+    if @shows_help { <Help on.close={@shows_help = false}/> }
     <dialog.ConfirmDialog/>
     <toasts.ToastList/>
     <tooltips.Tooltips/>

@@ -70,3 +70,29 @@ test "a hint doesn't peek under the moss when the lifts were wasted" {
   for step in ["Lift Cedar", "Dismantle the nest", "Hint"] { tab.click(step) }
   expect tab.has_text(css(".remark"), "You may have to trust to luck.")
 }
+
+test "the help opens and closes, and the shortcuts work" {
+  tab = open_tab("/")
+  tab.click("How to play")
+  expect tab.is_visible("How to move a stork's nest")
+  for step in ["Back to the roof", "Lift Birch", "Alder on Birch"] { tab.click(step) }
+  tab.press("ctrl+z")
+  expect tab.texts(css(".tally")) == ["3 to find"]
+  tab.press("?")
+  expect tab.is_visible("How to move a stork's nest")
+}
+
+test "the drawing can't be undone once the round is over" {
+  tab = open_tab("/")
+  for step in ["Lift Birch", "Alder on Birch", "Dismantle the nest", "Take Cedar"] {
+    tab.click(step)
+  }
+
+  tab.press("ctrl+z")
+  expect tab.texts(css(".tally")) == ["Adds up"]
+}
+
+test "random use never breaks the page" {
+  set_time_limit(120s)
+  open_tab(each("/", "/?roof=castle&nest=5")).run_random_steps(80)
+}

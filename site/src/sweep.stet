@@ -6,7 +6,7 @@ import ./woods { name, names }
 
 // What he says before the first lift on each roof.
 pub table lesson(roof: Roof) -> Str {
-  :bakery  => "This nest has to move, one stick at a time from the top down, but moss hides the pile. Choose the stick with the red ribbon to weigh it."
+  :bakery  => "This nest has to move, one stick at a time from the top down, but moss hides the pile. Each tag gives a stick's weight. Choose the one with the red ribbon, and see how much comes up with it."
   :forge   => "Start with the ribbon. If two sticks come up together, either could be on the other, and the same goes for two that stay down."
   :mill    => "A stick that stays down can't be resting on one that came up. So look for a stick that comes up with both ribbons."
   :school  => "After the ribbons, two sticks will have behaved just alike. Save your last lift for one of those."

@@ -1,0 +1,62 @@
+// How to play.
+import widgets/dialog
+import ./woods { Wood }
+
+pub view Help(on.close) {
+  <dialog.Dialog class="help" aria-label="The rules" on.close={on.close()}>
+    <h2 tabindex="-1" autofocus>"How to move a stork's nest"</h2>
+    <ol>
+      <li>
+        <b>"Lift. "</b>
+        "A stick's tag gives its weight. Hook it to the scale, and that also weighs all that rests on it, directly or through other sticks."
+      </li>
+      <li>
+        <b>"Draw. "</b>
+        "Work out which sticks make up the total, and mark them on its card."
+      </li>
+      <li>
+        <b>"Dismantle. "</b>
+        "Take the sticks one at a time. If anything still rests on the one that you take, the nest spills."
+      </li>
+    </ol>
+    <Example/>
+    <h3>"You never have to guess"</h3>
+    <p>
+      "Lift the sticks with ribbons first. After that, lift a stick only if you can't tell whether it's above or below some other one. Your lifts will then be enough."
+    </p>
+    <p>
+      "They may not show every crossing, but you only need a safe order. A stick that stayed down can't be resting on one that came up, so start with those that were carried up most often."
+    </p>
+    <footer><button class="primary" on.click={on.close()}>"Back to the roof"</button></footer>
+  </dialog.Dialog>
+}
+
+view Example() {
+  <figure>
+    <svg viewBox="0 0 170 100" role="img" aria-label="D lies across B and C, which both lie on A">
+      <Beam wood={:alder} weight={3} x={5} y={68} width={160}/>
+      <Beam wood={:birch} weight={5} x={15} y={36} width={60}/>
+      <Beam wood={:cedar} weight={11} x={95} y={36} width={60}/>
+      <Beam wood={:dogwood} weight={20} x={30} y={4} width={110}/>
+    </svg>
+    <figcaption>
+      "Here B reads 5 + 20 = 25, and A reads 3 + 5 + 11 + 20 = 39. D counts once, though it rests on A by two routes."
+    </figcaption>
+  </figure>
+}
+
+view Beam(wood: Wood, weight: Int, x: Int, y: Int, width: Int) {
+  <rect
+    x={x}
+    y={y}
+    width={width}
+    height="30"
+    rx="13"
+    fill={wood.color}
+    stroke="#4a3220"
+    stroke-width="2"
+  />
+  <text x={x + width / 2} y={y + 20} text-anchor="middle" font-weight="700">
+    "{wood.letter} {weight}"
+  </text>
+}
