@@ -96,3 +96,13 @@ test "random use never breaks the page" {
   set_time_limit(120s)
   open_tab(each("/", "/?roof=castle&nest=5")).run_random_steps(80)
 }
+
+// Here Alder and Elm come up with Birch, along with Cedar, and only Elm comes up with Cedar.
+test "a hint names every lift that its reason needs" {
+  tab = open_tab("/?roof=mill&nest=5")
+  for step in ["Lift Birch", "Lift Cedar", "Dismantle the nest", "Hint"] { tab.click(step) }
+  expect tab.has_text(
+    css(".remark"),
+    "Elm is safe to take. It came up with each of Birch and Cedar.",
+  )
+}

@@ -22,7 +22,7 @@ pub view Help(on.close) {
     <Example/>
     <h3>"You never have to guess"</h3>
     <p>
-      "Lift the sticks with ribbons first. After that, lift a stick only if you can't tell whether it's above or below some other one. Your lifts will then be enough."
+      "Lift the sticks with ribbons first. After that, lift a stick only if it could still be either above or below some other one. Your lifts will then be enough."
     </p>
     <p>
       "They may not show every crossing, but you only need a safe order. A stick that stayed down can't be resting on one that came up, so start with those that were carried up most often."

@@ -4,7 +4,7 @@ import ./rules/roofs { Roof }
 import ./rules/sticks { Stick }
 import ./woods { name, names }
 
-// What he says before the first lift on each roof.
+// What he says on each roof while there are lifts left.
 pub table lesson(roof: Roof) -> Str {
   :bakery  => "This nest has to move, one stick at a time from the top down, but moss hides the pile. Each tag gives a stick's weight. Choose the one with the red ribbon, and see how much comes up with it."
   :forge   => "Start with the ribbon. If two sticks come up together, either could be on the other, and the same goes for two that stay down."
@@ -25,12 +25,13 @@ pub fn hint(advice: Advice) -> Text {
       "Nothing came up with {name(stick)}, so rub out what you've drawn on it."
     :draw(stick, load) => "Only {names(load.sticks().filter(it => it != stick))} can have come up with {name(stick)}. Draw that."
     :pull(stick, came_up_with) => "{name(stick)} is safe to take. {reason(stick, came_up_with)}"
-    :guess => "The sweep can't find a stick that's sure to be safe. You may have to trust to luck."
+    :guess => "No stick looks sure to be safe. You may have to trust to luck."
   }
 }
 
 fn reason(stick: Stick, came_up_with: [Stick]) -> Text {
   if came_up_with.is_empty() { return "It's the last one." }
   if came_up_with.has(stick) { return "No stick that's left came up with it." }
-  "It came up with {names(came_up_with)}. Anything on it would have too, and nothing else that's left did."
+  each_of = if came_up_with.size > 1 { "each of " } else { "" }
+  "It came up with {each_of}{names(came_up_with)}. Anything on it would have too, and nothing else that's left did."
 }
