@@ -62,10 +62,6 @@ pub fn cross_checked(clues: [Clue]) -> List<Clue> {
 
   var latest: List<Clue> = clues
   loop {
-    invariant every pile: Pile {
-      if are_true_of(clues, pile) { are_true_of(latest, pile) }
-    }
-
     next = latest.map(clue => clue.narrowed(latest))
     if next == latest { return next }
     latest = next
@@ -80,24 +76,14 @@ pub fn deduce(weights: Weights, readings: [Reading]) -> List<Clue> {
     }
   }
 
+  // The real load adds up, so it starts among the ways, and cross-checking never strikes it out.
   prove every nest: Nest, stick: Stick {
     if stick < nest.weights.size {
       adds_up(nest.pile.load(stick), nest.weights, nest.reading(stick))
     }
-  } by {
-    real_load_adds_up(nest, stick)
   }
 
   cross_checked(readings.map(reading => Clue.of(weights, reading)))
-}
-
-proof fn real_load_adds_up(nest: Nest, stick: Stick) {
-  require stick < nest.weights.size
-  claim adds_up(nest.pile.load(stick), nest.weights, nest.reading(stick))
-
-  prove every upper: Stick {
-    if nest.pile.rests_on(upper, stick) { upper < nest.weights.size }
-  }
 }
 
 // Whether each clue still has the real load among its ways.

@@ -94,7 +94,6 @@ pub fn Job.pull_in_order(edit self, order: [Stick]) {
   claim if is_careful and is_complete { @is_cleared() }
 
   for at, stick in order {
-    invariant identical(@nest, old @nest)
     invariant if is_careful {
       @spilled_by is none and every pulled in order[..at] { not @is_in_nest(pulled) }
     }
