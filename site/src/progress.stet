@@ -1,11 +1,15 @@
 // The most feathers that the player has earned on each roof.
+import json { Json }
 import storage
 import ./rules/roofs { Roof }
 
-live best = storage.slot("feathers", Map<Text, Int>())
+data Best { by_roof: Map<Text, Int> = Map() }
+Best is Json
 
-pub fn feathers_on(roof: Roof) -> Int { @best.value.get(roof.name) else 0 }
+live best = storage.slot("best", Best {})
+
+pub fn feathers_on(roof: Roof) -> Int { @best.value.by_roof.get(roof.name) else 0 }
 
 pub fn record(roof: Roof, feathers: Int) {
-  @best.change(it => it[roof.name] = max(feathers, it.get(roof.name) else 0))
+  @best.change(it => it.by_roof[roof.name] = max(feathers, it.by_roof.get(roof.name) else 0))
 }
