@@ -106,3 +106,12 @@ test "a hint names every lift that its reason needs" {
     "Elm is safe to take. It came up with each of Birch and Cedar.",
   )
 }
+
+test "the needle swings by the share of the nest that's on the hook" {
+  tab = open_tab("/")
+  expect (tab.attribute(css(".needle"), "style") else "").contains("rotate(-120deg)")
+
+  // Birch brings up 10 of the nest's 22 oz, which is 109 of the dial's 240 degrees.
+  tab.click("Lift Birch")
+  expect (tab.attribute(css(".needle"), "style") else "").contains("rotate(-10.9")
+}
