@@ -1,5 +1,7 @@
 // The first nest has Alder (3 oz) on Birch (7 oz) on Cedar (12 oz), and a ribbon on Birch.
 import test_tabs { BrowserTab, css, open_tab }
+import ./rules/round { Seed }
+import ./rules/sticks { first_sticks }
 
 with test_tabs
 
@@ -59,4 +61,88 @@ test "a hint leaves the scale away once a stick has been taken" {
   for step in ["Dismantle the nest", "Take Alder", "Hint"] { tab.click(step) }
   expect remark(tab) == "No stick looks sure to be safe. You may have to trust to luck."
   expect heading(tab) == "2 sticks to go" and not is_scale_out(tab)
+}
+
+type Move = choose(Stick) | switch_scale | draw(Stick, Stick) | reload | ask | ask_and_obey
+type Moves = List<Move> where it.size <= 16
+
+test "whatever was done before, a hint harms nothing, and can be taken at its word" (
+  roof: Roof,
+  seed: Seed,
+  moves: Moves,
+) {
+  set_time_limit(120s)
+  tab = open_tab("/?roof={roof.name}&nest={seed}")
+
+  // Ending with a run of hints reaches the late ones, which few random moves would.
+  for move in moves + List.filled(12, Move.ask_and_obey) {
+    if tab.is_visible("Try another nest") { tab.click("Try another nest") }
+    match move {
+      :choose(stick) => choose(tab, stick % roof.sticks)
+      :switch_scale => for button in ["Dismantle the nest", "Back to the scale"] {
+        if tab.is_visible(button) {
+          tab.click(button)
+          break
+        }
+      }
+      :draw(upper, lower) => for stick in [upper, lower] {
+        tab.click("Draw {name(stick % roof.sticks)}")
+      }
+      :reload => tab.reload()
+      :ask => ask(tab)
+      :ask_and_obey => {
+        ask(tab)
+        obey(tab, roof)
+      }
+    }
+  }
+}
+
+// The player's gesture is the same whether it will lift the stick or take it.
+fn choose(tab: BrowserTab, stick: Stick) {
+  button = css(".stick:not(.taken)[aria-label$={name(stick)}]")
+  if tab.count(button) > 0 { tab.click(button) }
+}
+
+// The readings, the sticks that have left the nest, and the drawing.
+fn work_so_far(tab: BrowserTab) -> (List<Text>, List<Text>, Text?) {
+  (
+    tab.texts(css(".reading h3")),
+    tab.texts(css(".stick.taken, .stick.fallen")),
+    tab.attribute(css(".sketchpad"), "aria-description"),
+  )
+}
+
+fn ask(tab: BrowserTab) {
+  (work, dial, was_out) = (work_so_far(tab), tab.texts(css(".total")), is_scale_out(tab))
+  tab.click("Hint")
+  (hint, is_out) = (remark(tab), is_scale_out(tab))
+  expect work_so_far(tab) == work and tab.texts(css(".total")) == dial
+  if was_out { expect is_out }
+  if tab.count(css(".stick.taken")) > 0 { expect not is_out }
+  expect hint.starts_with("The scale is back. Lift ") == (is_out and not was_out)
+  if hint.contains("Dismantle") { expect is_out and hint.contains("is safe to take") }
+}
+
+// Does what the hint's words say, and no more.
+fn obey(tab: BrowserTab, roof: Roof) {
+  hint = remark(tab)
+  (readings, taken) = (tab.count(css(".reading")), tab.count(css(".stick.taken")))
+  for stick in first_sticks(roof.sticks) {
+    if hint.contains("Lift {name(stick)}") {
+      choose(tab, stick)
+      expect tab.count(css(".stick.fallen")) == 0 and tab.count(css(".stick.taken")) == taken
+      expect tab.count(css(".reading")) == readings + 1
+      expect tab.name_of(css(".stick.hooked")) == "Lift {name(stick)}"
+    } else if hint.contains("{name(stick)} is safe to take") {
+      if hint.contains("Press \"Dismantle the nest\"") { tab.click("Dismantle the nest") }
+      choose(tab, stick)
+      expect tab.count(css(".stick.fallen")) == 0 and tab.count(css(".stick.taken")) == taken + 1
+    } else if hint.cut_text(" can have come up with {name(stick)}") is (load, some(_)) {
+      for upper in first_sticks(roof.sticks).filter(it => load.contains(name(it))) {
+        mark = "{name(upper)} on {name(stick)}"
+        if tab.attribute(mark, "aria-pressed") != "true" { tab.click(mark) }
+      }
+    }
+  }
 }

@@ -12,6 +12,15 @@ pub type Advice =
   | guess
 
 pub fn advise(round: Round, is_weighing: Bool) -> Advice {
+  // He only advises a lift that can be made, which is never once a stick has been taken.
+  claim if result is :lift_ribbon(stick) | :lift_in_doubt(stick, _) {
+    round.job.can_lift(stick) and round.job.taken.is_empty()
+  }
+  // A stick that he calls safe has nothing on it.
+  claim if result is :pull(stick, _) {
+    round.job.is_in_nest(stick) and not round.job.is_burdened(stick)
+  }
+
   known = deduce(round.job.nest.weights, round.job.readings)
   lift = next_lift(round, known)
   if lift is some(:lift_ribbon(stick)) { return :lift_ribbon(stick) }
