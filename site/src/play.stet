@@ -114,7 +114,17 @@ pub fn undo_drawing() {
   if not @job.is_over() { @history.undo(edit @round.drawing) }
 }
 
+// Choosing a stick lifts it or takes it by where the scale is, so a hint has to allow for that.
 pub fn ask_for_hint() {
   @round.had_hint = true
-  @remark = sweep.hint(advise(@round, @phase == :weighing))
+  advice = advise(@round, @phase == :weighing)
+  hint = sweep.hint(advice)
+  match advice {
+    :lift_ribbon(_) | :lift_in_doubt(_, _) if @phase == :dismantling => {
+      set_scale_away(false)
+      @remark = "The scale is back. {hint}"
+    }
+    :pull(_, _) if @phase == :weighing => @remark = "{hint} Press \"Dismantle the nest\" first."
+    else => @remark = hint
+  }
 }
