@@ -16,6 +16,7 @@ pub fn advise(round: Round, is_weighing: Bool) -> Advice {
   claim if result is :lift_ribbon(stick) | :lift_in_doubt(stick, _) {
     round.job.can_lift(stick) and round.job.taken.is_empty()
   }
+
   // A stick that he calls safe has nothing on it.
   claim if result is :pull(stick, _) {
     round.job.is_in_nest(stick) and not round.job.is_burdened(stick)
