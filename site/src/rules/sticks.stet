@@ -44,7 +44,11 @@ pub fn Bundle.is_within(self, count: Size) -> Bool {
   (@bits >> count) == 0
 }
 
-pub fn Bundle.sticks(self) -> List<Stick> { first_sticks(max_sticks).filter(stick => @has(stick)) }
+pub fn Bundle.sticks(self) -> List<Stick> {
+  claim every stick: Stick { result.has(stick) == @has(stick) }
+
+  first_sticks(max_sticks).filter(stick => @has(stick))
+}
 
 // Each stick counts once, since a bundle can't have one twice.
 pub fn Bundle.weight(self, weights: Weights) -> Int {
@@ -67,6 +71,13 @@ pub fn first_sticks(count: Size) -> List<Stick> {
   for stick in 0..count { sticks.push(stick) }
 
   sticks
+}
+
+pub proof fn same_sticks(a: Bundle, b: Bundle) {
+  require every stick: Stick { a.has(stick) == b.has(stick) }
+  claim a == b
+
+  prove a.includes(b) and b.includes(a)
 }
 
 expect Bundle.only(9).joined(Bundle.only(0)).sticks() == [0, 9]
