@@ -31,3 +31,37 @@ test "a broken link or save gives the first nest" {
   tab.visit(each("/?roof=moon&nest=5", "/?roof=mill&nest=-1", "/?roof=mill"))
   expect tab.texts(css(".token")) == ["A 3", "B 7", "C 12"]
 }
+
+// The totals were worked out by hand, from the nests that are written out in rules/builder.tests.
+test "a link opens the nest that it always has, on the larger roofs too" {
+  (roof, tokens, ribbons, readings) = each(
+    ("school", "A 2,B 6,C 10,D 17,E 25,F 33", "Birch,Dogwood", "49,27"),
+    ("inn", "A 2,B 5,C 7,D 13,E 15,F 23,G 30", "Cedar,Dogwood", "27,41"),
+    ("brewery", "A 3,B 5,C 7,D 14,E 22,F 25,G 31,H 39", "Alder,Fir", "54,59"),
+    ("abbey", "A 1,B 2,C 6,D 10,E 16,F 20,G 21,H 33,I 35", "Alder,Cedar,Hazel", "42,85,93"),
+  )
+  tab = open_tab("/?roof={roof}&nest=5")
+  expect tab.texts(css(".token")).join(",") == tokens
+  var totals = List<Text>()
+  for stick in ribbons.split(',') {
+    expect (tab.attribute("Lift {stick}", "aria-description") else "").ends_with("with a ribbon")
+    tab.click("Lift {stick}")
+    totals.extend(tab.texts(css(".total")))
+  }
+
+  expect totals.join(",") == readings and tab.count(css(".ribbon")) == totals.size
+}
+
+test "a save from an earlier visit opens where it left off" {
+  tab = open_blank_tab()
+  tab.store(
+    :local,
+    "round",
+    `{"roof":"inn","seed":5,"lifted":[2,3],"pulled":[1],"drawn":[{"upper":1,"lower":2},{"upper":4,"lower":2},{"upper":1,"lower":3},{"upper":5,"lower":3}],"had_hint":true}`,
+  )
+  tab.visit("/")
+  expect tab.texts(css(".reading h3")) == ["Cedar read 27", "Dogwood read 41"]
+  expect tab.texts(css(".tally")) == ["Adds up", "Adds up"] and tab.is_visible("6 sticks to go")
+  for stick in ["Elm", "Fir", "Cedar", "Dogwood", "Alder", "Gorse"] { tab.click("Take {stick}") }
+  expect tab.texts(css(".awards .won")) == ["Nest moved", "Drawing adds up"]
+}
