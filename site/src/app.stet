@@ -7,8 +7,18 @@ import ./controls { Controls }
 import ./help { Help }
 import ./notebook/notebook { Notebook }
 import ./play
+import ./rules/builder { build }
+import ./rules/job { Job }
+import ./rules/round { Round }
+import ./rules/save { Save }
 import ./scene/scene { Scene }
 import ./street { Street }
+
+// A Job keeps its pile private, and these stop the page from getting round that, by building the
+// nest again or by trying a move on a copy of the job.
+claim never uses build except [Round.new]
+claim never uses Job.lift except [play.choose, Save.replayed]
+claim never uses Job.pull except [play.choose, Save.replayed]
 
 type Command = undo | help
 

@@ -32,7 +32,7 @@ pub var remark = ""
 
 pub live job = @round.job
 pub live drawing = @round.drawing
-pub live weights = @job.nest.weights
+pub live weights = @job.weights()
 
 pub live phase: Phase = if @job.spilled_by is not none {
   :spilled

@@ -12,8 +12,8 @@ table Sheet | title: Str {
 
 pub view Notebook() {
   <section class="notebook" aria-label="Notebook">
-    if play.job.is_over() {
-      <Comparison/>
+    if play.job.uncovered() is some(pile) {
+      <Comparison pile={pile}/>
     } else {
       <header>
         <h2>"Your drawing"</h2>
@@ -38,7 +38,7 @@ view Erasers() {
   </button>
 }
 
-view Comparison() {
+view Comparison(pile: Pile) {
   var sheet = Sheet.truth
 
   <tabs.Tabs
@@ -51,6 +51,6 @@ view Comparison() {
     view label(item) { {item.title} }
   </tabs.Tabs>
   <tabs.Panel id="sheets">
-    <Diagram pile={if @sheet == :truth { play.job.nest.pile } else { play.drawing }}/>
+    <Diagram pile={if @sheet == :truth { pile } else { play.drawing }}/>
   </tabs.Panel>
 }

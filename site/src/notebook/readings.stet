@@ -27,7 +27,7 @@ view Card(reading: Reading) {
     </header>
     // Every card has every stick, so a column shows all the lifts that a stick came up in.
     <div class="choices">
-      for upper in play.job.nest.sticks() { <Choice upper={upper} lower={reading.stick}/> }
+      for upper in play.job.sticks() { <Choice upper={upper} lower={reading.stick}/> }
     </div>
     if reading.total > own { <Sums reading={reading} burden={reading.total - own}/> }
   </li>

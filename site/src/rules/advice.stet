@@ -1,5 +1,5 @@
 // What the chimney sweep would do next. He knows only what the player does.
-import ./clues { Clue, are_enough, deduce, rival, safe_stick }
+import ./clues { Clue, are_enough, are_true_of, deduce, rival, safe_stick }
 import ./job { Job }
 import ./round { Round }
 import ./sticks { Bundle, Stick }
@@ -22,7 +22,7 @@ pub fn advise(round: Round, is_weighing: Bool) -> Advice {
     round.job.is_in_nest(stick) and not round.job.is_burdened(stick)
   }
 
-  known = deduce(round.job.nest.weights, round.job.readings)
+  known = deduce(round.job.weights(), round.job.readings)
   lift = next_lift(round, known)
   if lift is some(:lift_ribbon(stick)) { return :lift_ribbon(stick) }
   if is_weighing and undrawn_load(round, known) is some(advice) { return advice }
@@ -36,12 +36,15 @@ fn certainly_free(job: Job) -> Stick? {
   // A stick that the sweep calls safe never spills the nest.
   claim if result is some(stick) { job.is_in_nest(stick) and not job.is_burdened(stick) }
 
-  left = job.nest.sticks().filter(stick => job.is_in_nest(stick))
-  safe_stick(deduce(job.nest.weights, job.readings), left)
+  left = job.sticks().filter(stick => job.is_in_nest(stick))
+  known = deduce(job.weights(), job.readings)
+  prove are_true_of(known, job.hidden().pile)
+  prove every stick: Stick { left.has(stick) == job.is_in_nest(stick) }
+  safe_stick(known, left)
 }
 
 fn next_lift(round: Round, known: [Clue]) -> Advice? {
-  sticks = round.job.nest.sticks()
+  sticks = round.job.sticks()
   if are_enough(known, sticks) { return none }
   for stick in round.ribbons {
     if round.job.can_lift(stick) { return :lift_ribbon(stick) }
@@ -60,4 +63,11 @@ fn undrawn_load(round: Round, known: [Clue]) -> Advice? {
   clue =
     try known.first_where(it => it.ways.size == 1 and it.ways[0] != round.drawing.load(it.stick))
   :draw(clue.stick, clue.ways[0])
+}
+
+// The sweep can't see under the moss: he says the same of any two rounds that look alike.
+pub proof fn advice_ignores_the_pile(one: Round, other: Round, is_weighing: Bool) {
+  require one.job.looks_like(other.job)
+  require one.ribbons == other.ribbons, one.drawing == other.drawing
+  claim advise(one, is_weighing) == advise(other, is_weighing)
 }

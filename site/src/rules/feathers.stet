@@ -17,7 +17,7 @@ pub fn earned(round: Round) -> List<Feather> {
 }
 
 fn explains_readings(round: Round) -> Bool {
-  (readings, weights) = (round.job.readings, round.job.nest.weights)
+  (readings, weights) = (round.job.readings, round.job.weights())
   not readings.is_empty()
     and readings.all(it => round.drawing.load(it.stick).weight(weights) == it.total)
 }

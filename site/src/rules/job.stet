@@ -1,9 +1,11 @@
 // The job of moving one nest: first some lifts, and then taking it apart.
 import ./nest { Nest, Reading }
-import ./sticks { Stick, max_sticks }
+import ./pile { Pile }
+import ./sticks { Stick, Weights, max_sticks }
 
+// The nest is private, so that neither the page nor the sweep can look under the moss.
 pub type Job {
-  pub readonly nest: Nest,
+  nest: Nest,
   pub readonly lifts_allowed: Size,
   pub readonly readings: List<Reading> = [],
   pub readonly taken: List<Stick> = [],
@@ -21,7 +23,36 @@ pub type Job {
     }
   }
 
-pub fn Job.new(take nest: Nest, lifts_allowed: Size) -> Job { Job { nest, lifts_allowed } }
+pub fn Job.new(take nest: Nest, lifts_allowed: Size) -> Job {
+  claim identical(result.hidden(), nest) and result.lifts_allowed == lifts_allowed
+  claim result.readings.is_empty() and result.is_untouched()
+
+  Job { nest, lifts_allowed }
+}
+
+// Claims can talk about the nest, though no code can call this.
+pub spec fn Job.hidden(self) -> Nest { @nest }
+
+pub fn Job.weights(self) -> Weights { @nest.weights }
+
+pub fn Job.sticks(self) -> List<Stick> { @nest.sticks() }
+
+// The real pile, which is given out only once the job is over.
+pub fn Job.uncovered(self) -> Pile? {
+  claim (result is none) == (@spilled_by is none and any stick: Stick { @is_in_nest(stick) })
+  claim if result is some(pile) { pile == @nest.pile }
+
+  if @is_over() { @nest.pile } else { none }
+}
+
+// Whether two jobs are alike in all that the player knows, whatever their piles are.
+pub spec fn Job.looks_like(self, other: Job) -> Bool {
+  @nest.weights == other.nest.weights
+    and @lifts_allowed == other.lifts_allowed
+    and @readings == other.readings
+    and @taken == other.taken
+    and @spilled_by == other.spilled_by
+}
 
 pub fn Job.lifts_left(self) -> Int { @lifts_allowed - @readings.size }
 
@@ -38,16 +69,29 @@ pub fn Job.is_cleared(self) -> Bool { @nest.sticks().all(stick => @taken.has(sti
 pub fn Job.is_over(self) -> Bool { @spilled_by is not none or @is_cleared() }
 
 // Whether a stick that's still in the nest rests on this one.
-pub fn Job.is_burdened(self, stick: Stick) -> Bool {
-  claim result == any upper: Stick { @is_in_nest(upper) and @nest.pile.rests_on(upper, stick) }
+pub spec fn Job.is_burdened(self, stick: Stick) -> Bool {
+  any upper: Stick { @is_in_nest(upper) and @nest.pile.rests_on(upper, stick) }
+}
 
-  @nest.sticks().any(upper => @is_in_nest(upper) and @nest.pile.rests_on(upper, stick))
+fn Job.burden(self, stick: Stick) -> List<Stick> {
+  claim every upper: Stick {
+    result.has(upper) == (@is_in_nest(upper) and @nest.pile.rests_on(upper, stick))
+  }
+
+  claim result.is_empty() == not @is_burdened(stick)
+
+  @nest.sticks().filter(upper => @is_in_nest(upper) and @nest.pile.rests_on(upper, stick))
 }
 
 // The sticks that fell when the nest was spilled.
 pub fn Job.fallen(self) -> List<Stick> {
+  claim every upper: Stick {
+    result.has(upper)
+      == (@spilled_by is some(pulled) and @is_in_nest(upper) and @nest.pile.rests_on(upper, pulled))
+  }
+
   pulled = @spilled_by else return []
-  @nest.sticks().filter(upper => @is_in_nest(upper) and @nest.pile.rests_on(upper, pulled))
+  @burden(pulled)
 }
 
 // The scale is put away once a stick has been taken, and it's never spent twice on one stick.
@@ -69,6 +113,7 @@ pub fn Job.lift(edit self, stick: Stick) {
 // An unburdened stick comes away, and any other spills the nest.
 pub fn Job.pull(edit self, stick: Stick) {
   claim identical(@nest, old @nest) and @readings == old @readings
+  claim @lifts_allowed == old @lifts_allowed
   claim if old @spilled_by is not none or not (old self).is_in_nest(stick) {
     identical(self, old self)
   } else if (old self).is_burdened(stick) {
@@ -78,7 +123,7 @@ pub fn Job.pull(edit self, stick: Stick) {
   }
 
   if @spilled_by is not none or not @is_in_nest(stick) { return }
-  if @is_burdened(stick) { @spilled_by = stick } else { @taken.push(stick) }
+  if @burden(stick).is_empty() { @taken.push(stick) } else { @spilled_by = stick }
 }
 
 pub fn Job.pull_in_order(edit self, order: [Stick]) {

@@ -32,3 +32,15 @@ test "a spill drops what was still on the stick, and ends the job" {
   expect job.is_over() and job.spilled_by == 0
   expect job.fallen() == [1, 2] and job.taken == [3]
 }
+
+test "the pile is given out only once the job is over, however it ends" {
+  order: List<Stick> = each([3, 1, 2, 0], [3, 1, 0])
+  var job = Job(diamond(), 1)
+  job.lift(0)
+  for stick in order {
+    expect job.uncovered() is none and job.fallen().is_empty()
+    job.pull(stick)
+  }
+
+  expect job.uncovered() == diamond().pile
+}

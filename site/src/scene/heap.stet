@@ -50,7 +50,7 @@ pub view Heap() {
     <path d={straws[1]} stroke="#94703f"/>
     <path d={straws[2]} stroke="#bd9a5c"/>
   </g>
-  for stick in play.job.nest.sticks() { <StickButton stick={stick}/> }
+  for stick in play.job.sticks() { <StickButton stick={stick}/> }
   <g transform="translate({nest_center.x} {nest_center.y})">
     // A new key makes the moss heave again at each lift.
     <g class="moss" class.heaving={play.hooked is not none} key={play.job.readings.size}>
