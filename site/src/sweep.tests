@@ -1,7 +1,7 @@
 // The first nest has Alder (3 oz) on Birch (7 oz) on Cedar (12 oz), and a ribbon on Birch.
 import test_tabs { BrowserTab, css, open_tab }
 import ./rules/round { Seed }
-import ./rules/sticks { first_sticks }
+import ./rules/sticks { Bundle, first_sticks }
 
 with test_tabs
 
@@ -145,4 +145,16 @@ fn obey(tab: BrowserTab, roof: Roof) {
       }
     }
   }
+}
+
+test "each kind of advice is put in the right words" {
+  (alder, birch, cedar) = (Bundle.only(0), Bundle.only(1), Bundle.only(2))
+  expect hint(:draw(1, birch)) == "Nothing came up with Birch, so rub out what you've drawn on it."
+  expect hint(:draw(1, alder.joined(birch).joined(cedar)))
+    == "Only Alder and Cedar can have come up with Birch. Draw that."
+  expect hint(:pull(0, [])) == "Alder is safe to take. It's the last one."
+  expect hint(:pull(0, [2, 0])) == "Alder is safe to take. No stick that's left came up with it."
+  expect hint(:pull(0, [1])) == alder_is_safe
+  expect hint(:pull(0, [1, 2]))
+    == "Alder is safe to take. It came up with each of Birch and Cedar. Anything on it would have too, and nothing else that's left did."
 }

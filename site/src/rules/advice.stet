@@ -17,30 +17,77 @@ pub fn advise(round: Round, is_weighing: Bool) -> Advice {
     round.job.can_lift(stick) and round.job.taken.is_empty()
   }
 
+  claim if result is :lift_ribbon(stick) { round.ribbons.has(stick) }
+
+  // The load that he says to draw is what really came up in a lift, and isn't drawn yet.
+  claim if result is :draw(stick, load) {
+    is_weighing
+      and round.job.is_lifted(stick)
+      and load == round.job.hidden().pile.load(stick)
+      and load != round.drawing.load(stick)
+  }
+
   // A stick that he calls safe has nothing on it.
   claim if result is :pull(stick, _) {
     round.job.is_in_nest(stick) and not round.job.is_burdened(stick)
   }
 
-  known = deduce(round.job.weights(), round.job.readings)
+  claim if result is :pull(stick, lifts) { is_sound_reason(round.job, stick, lifts) }
+
+  known = clues_of(round.job)
   lift = next_lift(round, known)
   if lift is some(:lift_ribbon(stick)) { return :lift_ribbon(stick) }
   if is_weighing and undrawn_load(round, known) is some(advice) { return advice }
   if lift is some(advice) { return advice }
-  stick = certainly_free(round.job) else return :guess
-  lifts_with_it = known.filter(clue => clue.ways.all(way => way.has(stick)))
-  :pull(stick, lifts_with_it.map(clue => clue.stick))
+  (stick, lifts) = certainly_free(round.job, known) else return :guess
+  :pull(stick, lifts)
 }
 
-fn certainly_free(job: Job) -> Stick? {
-  // A stick that the sweep calls safe never spills the nest.
-  claim if result is some(stick) { job.is_in_nest(stick) and not job.is_burdened(stick) }
+// The stick really came up in each of these lifts, and no other that's left came up with them all.
+// So if there are none, it's the last stick.
+pub spec fn is_sound_reason(job: Job, stick: Stick, lifts: [Stick]) -> Bool {
+  pile = job.hidden().pile
+  (every lifted in lifts { job.is_lifted(lifted) and pile.load(lifted).has(stick) })
+    and every other: Stick {
+      if other != stick and job.is_in_nest(other) {
+        any lifted in lifts { not pile.rests_on(other, lifted) }
+      }
+    }
+}
+
+pub fn clues_of(job: Job) -> List<Clue> {
+  claim are_true_of(result, job.hidden().pile)
+  claim every clue in result { job.is_lifted(clue.stick) }
+
+  deduce(job.weights(), job.readings)
+}
+
+// A stick that's safe to take, and the lifts that it's sure to have come up in.
+fn certainly_free(job: Job, known: [Clue]) -> (Stick, List<Stick>)? {
+  proved require are_true_of(known, job.hidden().pile)
+  proved require every clue in known { job.is_lifted(clue.stick) }
+  claim if result is some((stick, _)) { job.is_in_nest(stick) and not job.is_burdened(stick) }
+  claim if result is some((stick, lifts)) { is_sound_reason(job, stick, lifts) }
 
   left = job.sticks().filter(stick => job.is_in_nest(stick))
-  known = deduce(job.weights(), job.readings)
-  prove are_true_of(known, job.hidden().pile)
   prove every stick: Stick { left.has(stick) == job.is_in_nest(stick) }
-  safe_stick(known, left)
+  stick = try safe_stick(known, left)
+  lifts = known.filter(clue => clue.ways.all(way => way.has(stick))).map(clue => clue.stick)
+  prove every clue in known {
+    if clue.ways.all(way => way.has(stick)) { lifts.has(clue.stick) }
+  }
+
+  prove every other in left {
+    if other != stick {
+      any lifted in lifts { not job.hidden().pile.rests_on(other, lifted) }
+    }
+  } by {
+    if known.first_where(clue => clue.rules_out(other, stick)) is some(clue) {
+      prove lifts.has(clue.stick) and not job.hidden().pile.rests_on(other, clue.stick)
+    }
+  }
+
+  (stick, lifts)
 }
 
 fn next_lift(round: Round, known: [Clue]) -> Advice? {

@@ -60,6 +60,8 @@ pub fn cross_checked(clues: [Clue]) -> List<Clue> {
     if are_true_of(clues, pile) { are_true_of(result, pile) }
   }
 
+  claim result.size == clues.size and every at, clue in result { clue.stick == clues[at].stick }
+
   var latest: List<Clue> = clues
   loop {
     next = latest.map(clue => clue.narrowed(latest))
@@ -75,6 +77,9 @@ pub fn deduce(weights: Weights, readings: [Reading]) -> List<Clue> {
       are_true_of(result, nest.pile)
     }
   }
+
+  claim result.size == readings.size
+    and every at, clue in result { clue.stick == readings[at].stick }
 
   // The real load adds up, so it starts among the ways, and cross-checking never strikes it out.
   prove every nest: Nest, stick: Stick {
