@@ -2,6 +2,8 @@ import codec
 import sha256
 import ./clues { deduce, safe_stick }
 import ./job { Job }
+import ./reasoner { never_has_to_guess }
+import ./round { Seed }
 
 test "lifting the ribbons and then any sticks in doubt is always enough" {
   set_time_limit(120s)
@@ -23,6 +25,15 @@ test "lifting the ribbons and then any sticks in doubt is always enough" {
   }
 
   expect job.is_cleared()
+}
+
+test "a perfect player never has to guess, whichever sticks in doubt are lifted" (
+  roof: Roof,
+  seed: Seed,
+) {
+  set_time_limit(120s)
+  Puzzle { nest, ribbons } = build(roof, seed)
+  expect never_has_to_guess(nest, ribbons, roof.lifts)
 }
 
 test "the seed decides the nest" {
