@@ -1,5 +1,6 @@
 // What the chimney sweep would do next. He knows only what the player does.
-import ./clues { Clue, are_enough, are_true_of, deduce, rival, safe_stick }
+import ./clues { Clue, are_enough, are_true_of, deduce, safe_stick }
+import ./doubts { is_possible, real_rival }
 import ./job { Job }
 import ./round { Round }
 import ./sticks { Bundle, Stick }
@@ -18,6 +19,12 @@ pub fn advise(round: Round, is_weighing: Bool) -> Advice {
   }
 
   claim if result is :lift_ribbon(stick) { round.ribbons.has(stick) }
+
+  // The doubt that he names is real: the readings could come from a nest with either stick on top.
+  claim if result is :lift_in_doubt(stick, other) {
+    is_possible(round.job.weights(), round.job.readings, stick, other)
+      and is_possible(round.job.weights(), round.job.readings, other, stick)
+  }
 
   // The load that he says to draw is what really came up in a lift, and isn't drawn yet.
   claim if result is :draw(stick, load) {
@@ -98,7 +105,8 @@ fn next_lift(round: Round, known: [Clue]) -> Advice? {
   }
 
   for stick in sticks {
-    if round.job.can_lift(stick) and rival(known, stick, sticks) is some(other) {
+    if round.job.can_lift(stick)
+        and real_rival(round.job.weights(), round.job.readings, known, stick) is some(other) {
       return :lift_in_doubt(stick, other)
     }
   }

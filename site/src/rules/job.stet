@@ -33,7 +33,7 @@ pub fn Job.new(take nest: Nest, lifts_allowed: Size) -> Job {
 // Claims can talk about the nest, though no code can call this.
 pub spec fn Job.hidden(self) -> Nest { @nest }
 
-pub fn Job.weights(self) -> Weights { @nest.weights }
+pub fn Job.weights(self) -> read Weights { @nest.weights }
 
 pub fn Job.sticks(self) -> List<Stick> { @nest.sticks() }
 
