@@ -1,6 +1,7 @@
 // Builds nests at random, and keeps only those that can be moved without luck.
 import random { Rng }
-import ./clues { Clue, are_enough, cross_checked, rival }
+import ./clues { Clue, are_enough, are_true_of, could_rest_on, cross_checked, is_safe_order, rival }
+import ./fairness { is_in_doubt, is_sure, might_rest_on, needs_no_luck, reads_alike }
 import ./nest { Nest }
 import ./pile { Crossing, Pile }
 import ./roofs { Roof }
@@ -14,6 +15,10 @@ const weighings_per_pile = 30
 
 // The same roof and seed always give the same puzzle.
 pub fn build(roof: Roof, seed: Int) -> Puzzle {
+  claim result.nest.weights.size == roof.sticks and result.ribbons.size == roof.ribbons
+  claim every ribbon in result.ribbons { ribbon < roof.sticks }
+  claim needs_no_luck(result.nest, result.ribbons, roof.lifts - roof.ribbons)
+
   var rng = random.stream(seed, Int(roof))
   loop {
     pile = random_pile(edit rng, roof.sticks)
@@ -43,6 +48,8 @@ fn random_pile(edit rng: Rng, count: Size) -> Pile {
 
 // The gaps widen as the weights rise, so that few sets of sticks weigh the same.
 fn random_weights(edit rng: Rng, count: Size) -> Weights {
+  claim result.size == count
+
   var weights: Weights = [], weight = 0
   for at in 0..count {
     weight += rng.between(1, 3 + at * 3 / 2)
@@ -63,25 +70,68 @@ fn is_promising(roof: Roof, pile: Pile, ribbons: [Stick]) -> Bool {
 }
 
 fn suits(roof: Roof, nest: Nest, ribbons: [Stick]) -> Bool {
+  claim if result { needs_no_luck(nest, ribbons, roof.lifts - roof.ribbons) }
+
   var every_clue = List<Clue>()
-  for stick in nest.sticks() {
+  for at, stick in nest.sticks() {
+    invariant every_clue.size == at and are_clues_to(every_clue, nest)
+
     clue = Clue.of(nest.weights, nest.reading(stick))
     if clue.ways.size > roof.most_ways { return false }
     every_clue.push(clue)
   }
 
   has_twist = roof.most_ways == 1 or ribbons.any(ribbon => every_clue[ribbon].ways.size > 1)
-  has_twist and is_fair(every_clue, ribbons, roof.lifts)
+  has_twist and is_fair(nest, every_clue, ribbons, roof.lifts - roof.ribbons)
+}
+
+// Each stick's clue is true of any nest in which that stick reads as it does in this one.
+spec fn are_clues_to(every_clue: [Clue], nest: Nest) -> Bool {
+  every at, clue in every_clue {
+    clue.stick == at and every other: Nest {
+      if other.weights == nest.weights and other.reading(clue.stick) == nest.reading(clue.stick) {
+        clue.ways.has(other.pile.load(clue.stick))
+      }
+    }
+  }
 }
 
 // Whether the lifts are sure to be enough, whichever sticks in doubt the player goes on to lift.
-fn is_fair(every_clue: [Clue], lifted: [Stick], lifts: Size) -> Bool {
-  sticks = first_sticks(every_clue.size)
-  known = cross_checked(lifted.map(stick => every_clue[stick]))
+fn is_fair(nest: Nest, every_clue: [Clue], lifted: [Stick], spare: Size) -> Bool {
+  proved require every_clue.size == nest.weights.size and are_clues_to(every_clue, nest)
+  claim if result { needs_no_luck(nest, lifted, spare) }
+
+  sticks = nest.sticks()
+  chosen = lifted.map(stick => every_clue[stick])
+  known = cross_checked(chosen)
+  prove every other: Nest {
+    if reads_alike(nest, other, lifted) { are_true_of(chosen, other.pile) }
+  }
+
+  prove every upper: Stick, lower: Stick {
+    if might_rest_on(nest, lifted, upper, lower) {
+      sticks.has(upper) and could_rest_on(known, upper, lower)
+    }
+  }
+
+  prove every order: List<Stick> {
+    if is_safe_order(known, sticks, order) { is_sure(nest, lifted, order) }
+  }
+
   if are_enough(known, sticks) { return true }
   choices =
     sticks.filter(stick => not lifted.has(stick) and rival(known, stick, sticks) is not none)
-  lifted.size < lifts
-    and not choices.is_empty()
-    and choices.all(stick => is_fair(every_clue, lifted + [stick], lifts))
+  prove every stick: Stick {
+    if not lifted.has(stick) and is_in_doubt(nest, lifted, stick) { choices.has(stick) }
+  }
+
+  if spare == 0 or choices.is_empty() { return false }
+  for at, stick in choices {
+    invariant every tried in choices[..at] { needs_no_luck(nest, lifted + [tried], spare - 1) }
+
+    if not is_fair(nest, every_clue, lifted + [stick], spare - 1) { return false }
+  }
+
+  prove choices[0] < nest.weights.size and needs_no_luck(nest, lifted + [choices[0]], spare - 1)
+  true
 }

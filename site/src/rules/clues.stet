@@ -10,6 +10,13 @@ pub data Clue { stick: Stick, ways: List<Bundle> }
 pub fn Clue.of(weights: Weights, reading: Reading) -> Clue {
   claim result.stick == reading.stick
   claim every way: Bundle { result.ways.has(way) == adds_up(way, weights, reading) }
+  claim every nest: Nest {
+    if nest.weights == weights
+        and reading.stick < weights.size
+        and nest.reading(reading.stick) == reading {
+      result.ways.has(nest.pile.load(reading.stick))
+    }
+  }
 
   var ways = List<Bundle>()
   for bits in 0..bundle_count {
@@ -120,14 +127,43 @@ pub fn safe_stick(clues: [Clue], left: [Stick]) -> Stick? {
 
 // Whether all these sticks can be taken without a guess.
 pub fn are_enough(clues: [Clue], sticks: [Stick]) -> Bool {
-  var left: List<Stick> = sticks
-  while safe_stick(clues, left) is some(safe) { left.retain(stick => stick != safe) }
+  claim if result {
+    any order: List<Stick> { is_safe_order(clues, sticks, order) }
+  }
 
+  var left: List<Stick> = sticks
+  spec var order = List<Stick>()
+  while safe_stick(clues, left) is some(safe) {
+    invariant order.size + left.size <= sticks.size
+    invariant every stick in sticks { order.has(stick) or left.has(stick) }
+    invariant every at, lower in order {
+      every upper in sticks {
+        if could_rest_on(clues, upper, lower) { order[..at].has(upper) }
+      }
+    }
+
+    left.retain(stick => stick != safe)
+    spec order = order + [safe]
+  }
+
+  prove if left.is_empty() { is_safe_order(clues, sticks, order) }
   left.is_empty()
+}
+
+pub spec fn is_safe_order(clues: [Clue], sticks: [Stick], order: [Stick]) -> Bool {
+  (every stick in sticks { order.has(stick) }) and every at, lower in order {
+    every upper in sticks {
+      if could_rest_on(clues, upper, lower) { order[..at].has(upper) }
+    }
+  }
 }
 
 // A stick is in doubt while it has a rival, which could be either on it or under it.
 pub fn rival(clues: [Clue], stick: Stick, sticks: [Stick]) -> Stick? {
+  claim (result is not none) == any other in sticks {
+    could_rest_on(clues, other, stick) and could_rest_on(clues, stick, other)
+  }
+
   sticks.first_where(
     other => could_rest_on(clues, other, stick) and could_rest_on(clues, stick, other)
   )

@@ -21,12 +21,19 @@ pub fn real_rival(weights: Weights, readings: [Reading], known: [Clue], stick: S
   }
 
   first_sticks(weights.size).first_where(other => {
-    can_imagine(weights, readings, known, stick, other) and can_imagine(weights, readings, known, other, stick)
+    can_imagine(weights, readings, known, stick, other)
+      and can_imagine(weights, readings, known, other, stick)
   })
 }
 
 // Starts from the one crossing, and lays each choice of the clues' sums over it.
-fn can_imagine(weights: Weights, readings: [Reading], known: [Clue], upper: Stick, lower: Stick) -> Bool {
+fn can_imagine(
+  weights: Weights,
+  readings: [Reading],
+  known: [Clue],
+  upper: Stick,
+  lower: Stick,
+) -> Bool {
   claim if result { is_possible(weights, readings, upper, lower) }
 
   if not could_rest_on(known, upper, lower) { return false }
@@ -38,7 +45,9 @@ fn can_imagine(weights: Weights, readings: [Reading], known: [Clue], upper: Stic
   for pile in piles {
     if not pile.crossings.all(c => c.upper < weights.size and c.lower < weights.size) { continue }
     nest = Nest { weights: copy weights, pile }
-    if nest.pile.rests_on(upper, lower) and readings.all(it => it == nest.reading(it.stick)) { return true }
+    if nest.pile.rests_on(upper, lower) and readings.all(it => it == nest.reading(it.stick)) {
+      return true
+    }
   }
 
   false

@@ -1,5 +1,6 @@
 // One attempt at one nest.
 import ./builder { Puzzle, build }
+import ./fairness { needs_no_luck }
 import ./job { Job }
 import ./pile { Pile }
 import ./roofs { Roof }
@@ -19,6 +20,21 @@ pub data Round {
 }
 
 pub fn Round.new(roof: Roof, seed: Seed) -> Round {
+  // It has the nest that its roof and seed name, and nothing has been done to it yet.
+  claim result.roof == roof and result.seed == seed
+  claim build(roof, seed) == Puzzle { nest: result.job.hidden(), ribbons: result.ribbons }
+  claim result.job.weights().size == roof.sticks and result.job.lifts_allowed == roof.lifts
+  claim result.job.readings.is_empty() and result.job.is_untouched()
+  claim result.drawing.crossings.is_empty() and not result.had_hint
+
+  // You never have to guess.
+  claim result.ribbons.size <= result.job.lifts_allowed
+    and needs_no_luck(
+      result.job.hidden(),
+      result.ribbons,
+      result.job.lifts_allowed - result.ribbons.size,
+    )
+
   Puzzle { nest, ribbons } = build(roof, seed)
   Round { roof, seed, ribbons, job: Job(nest, roof.lifts) }
 }
