@@ -13,6 +13,8 @@ pub type Advice =
   | guess
 
 pub fn advise(round: Round, is_weighing: Bool) -> Advice {
+  claim terminates
+
   // He only advises a lift that can be made, which is never once a stick has been taken.
   claim if result is :lift_ribbon(stick) | :lift_in_doubt(stick, _) {
     round.job.can_lift(stick) and round.job.taken.is_empty()

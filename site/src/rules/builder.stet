@@ -13,14 +13,19 @@ pub data Puzzle { nest: Nest, ribbons: List<Stick> }
 
 const weighings_per_pile = 30
 
+// No roof and seed need more than 2,660. This is here so that a roof that can't be built is an
+// error, and not a page that hangs.
+const max_piles = 20_000
+
 // The same roof and seed always give the same puzzle.
 pub fn build(roof: Roof, seed: Int) -> Puzzle {
   claim result.nest.weights.size == roof.sticks and result.ribbons.size == roof.ribbons
   claim every ribbon in result.ribbons { ribbon < roof.sticks }
   claim needs_no_luck(result.nest, result.ribbons, roof.lifts - roof.ribbons)
+  claim terminates
 
   var rng = random.stream(seed, Int(roof))
-  loop {
+  for _ in 0..max_piles {
     pile = random_pile(edit rng, roof.sticks)
     ribbons = rng.sample(first_sticks(roof.sticks), roof.ribbons).sorted()
     if not is_promising(roof, pile, ribbons) { continue }
@@ -29,6 +34,8 @@ pub fn build(roof: Roof, seed: Int) -> Puzzle {
       if suits(roof, nest, ribbons) { return Puzzle { nest, ribbons } }
     }
   }
+
+  panic("no fair nest was found for the {roof.title}")
 }
 
 // Lays the sticks in a random order, each on one or two that are already there.

@@ -52,6 +52,7 @@ fn Clue.agrees_with(self, stick: Stick, load: Bundle) -> Bool {
 // Strikes out the ways that another clue contradicts.
 fn Clue.narrowed(self, clues: [Clue]) -> Clue {
   claim result.stick == @stick
+  claim result == self or result.ways.size < @ways.size
   claim every pile: Pile {
     if are_true_of(clues, pile) and @ways.has(pile.load(@stick)) {
       result.ways.has(pile.load(@stick))
@@ -71,10 +72,23 @@ pub fn cross_checked(clues: [Clue]) -> List<Clue> {
 
   var latest: List<Clue> = clues
   loop {
+    decreases count_ways(latest)
+
     next = latest.map(clue => clue.narrowed(latest))
     if next == latest { return next }
+    proof fewer_ways(next, latest)
     latest = next
   }
+}
+
+spec fn count_ways(clues: [Clue]) -> Int { clues.sum(clue => clue.ways.size) }
+
+proof fn fewer_ways(next: [Clue], last: [Clue]) {
+  require next.size == last.size
+  require every at, clue in next { clue == last[at] or clue.ways.size < last[at].ways.size }
+  claim next == last or count_ways(next) < count_ways(last)
+
+  if next.size > 0 { fewer_ways(next[..next.size - 1], last[..last.size - 1]) }
 }
 
 pub fn deduce(weights: Weights, readings: [Reading]) -> List<Clue> {
