@@ -7,6 +7,7 @@ import ./controls { Controls }
 import ./help { Help }
 import ./notebook/notebook { Notebook }
 import ./play
+import ./rules/advice { advise }
 import ./rules/builder { build }
 import ./rules/job { Job }
 import ./rules/round { Round }
@@ -19,6 +20,9 @@ import ./street { Street }
 claim never uses build except [Round.new]
 claim never uses Job.lift except [play.choose, Save.replayed]
 claim never uses Job.pull except [play.choose, Save.replayed]
+
+// Advice comes only from the call that gives up the feather for no hints.
+claim never uses advise except [play.ask_for_hint]
 
 type Command = undo | help
 

@@ -6,10 +6,20 @@ import ./rules/roofs { Roof }
 data Best { by_roof: Map<Text, Int> = Map() }
 Best is Json
 
+fn Best.on(self, roof: Roof) -> Int { @by_roof.get(roof.name) else 0 }
+
+// A roof keeps its best, and no other roof's is changed.
+fn Best.record(edit self, roof: Roof, feathers: Int) {
+  claim @on(roof) == max(feathers, (old self).on(roof))
+  claim every other: Roof {
+    if other != roof { @on(other) == (old self).on(other) }
+  }
+
+  @by_roof[roof.name] = max(feathers, @on(roof))
+}
+
 live best = storage.slot("best", Best {})
 
-pub fn feathers_on(roof: Roof) -> Int { @best.value.by_roof.get(roof.name) else 0 }
+pub fn feathers_on(roof: Roof) -> Int { @best.value.on(roof) }
 
-pub fn record(roof: Roof, feathers: Int) {
-  @best.change(it => it.by_roof[roof.name] = max(feathers, it.by_roof.get(roof.name) else 0))
-}
+pub fn record(roof: Roof, feathers: Int) { @best.change(it => it.record(roof, feathers)) }

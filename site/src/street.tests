@@ -38,3 +38,23 @@ test "leaving a nest that has been begun needs a second thought" {
   expect tab.count(css(".stick")) == 7 and tab.is_visible("3 lifts left")
   expect tab.count(css(".line")) == 0 and tab.texts(css("[aria-current=true]")) == ["Inn"]
 }
+
+test "a reload doesn't forget a hint" {
+  tab = open_tab("/")
+  tab.click("Hint")
+  tab.reload()
+  clear_first_nest(tab, [])
+  expect tab.texts(css(".awards .won")) == ["Nest moved"]
+}
+
+test "feathers go to the roof that earned them, and a spill earns none" {
+  tab = open_tab("/?roof=forge&nest=5")
+  for step in ["Dismantle the nest", "Take Birch", "Take Dogwood", "Take Cedar"] { tab.click(step) }
+  expect tab.count(css("nav .won")) == 0
+  tab.click("Take Alder")
+  expect tab.count(css("[aria-label=Forge] .won")) == 2 and tab.count(css("nav .won")) == 2
+  tab.visit("/?roof=mill&nest=5")
+  for step in ["Dismantle the nest", "Take Elm", "Take Dogwood"] { tab.click(step) }
+  expect tab.is_visible("The nest spilled") and tab.count(css(".awards")) == 0
+  expect tab.count(css("[aria-label=Forge] .won")) == 2 and tab.count(css("nav .won")) == 2
+}

@@ -22,6 +22,12 @@ pub type Job {
       if @nest.pile.rests_on(upper, lower) { @taken.has(upper) }
     }
   }
+  // A nest is only ever spilled by a stick that's still in it, and that holds up another.
+  claim if @spilled_by is some(pulled) {
+    pulled < @nest.weights.size
+      and not @taken.has(pulled)
+      and any upper: Stick { not @taken.has(upper) and @nest.pile.rests_on(upper, pulled) }
+  }
 
 pub fn Job.new(take nest: Nest, lifts_allowed: Size) -> Job {
   claim identical(result.hidden(), nest) and result.lifts_allowed == lifts_allowed
