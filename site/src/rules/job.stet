@@ -16,10 +16,20 @@ pub type Job {
   claim every reading in @readings {
     reading.stick < @nest.weights.size and reading == @nest.reading(reading.stick)
   }
+  // No stick is weighed twice, or taken twice.
+  claim every at, reading in @readings {
+    every earlier in 0..at { @readings[earlier].stick != reading.stick }
+  }
+  claim every at, stick in @taken { stick < @nest.weights.size and not @taken[..at].has(stick) }
   // No stick is ever left in the air, with one that held it up gone.
   claim every lower in @taken {
     every upper: Stick {
       if @nest.pile.rests_on(upper, lower) { @taken.has(upper) }
+    }
+  }
+  claim every at, lower in @taken {
+    every upper: Stick {
+      if @nest.pile.rests_on(upper, lower) { @taken[..at].has(upper) }
     }
   }
   // A nest is only ever spilled by a stick that's still in it, and that holds up another.
@@ -116,6 +126,42 @@ pub fn Job.lift(edit self, stick: Stick) {
   if @can_lift(stick) { @readings.push(@nest.reading(stick)) }
 }
 
+pub fn Job.lift_in_order(edit self, order: [Stick]) {
+  claim identical(self, Job { ..old self, readings: @readings })
+
+  // Making another job's lifts again gives the same readings.
+  claim every played: Job {
+    if (old self).is_fresh_copy_of(played) and order == played.lifted() {
+      @readings == played.readings
+    }
+  }
+
+  for at, stick in order {
+    invariant identical(self, Job { ..old self, readings: @readings })
+    invariant every played: Job {
+      if (old self).is_fresh_copy_of(played) and order == played.lifted() {
+        @readings == played.readings[..at]
+      }
+    }
+
+    @lift(stick)
+  }
+}
+
+spec fn Job.is_fresh_copy_of(self, played: Job) -> Bool {
+  @nest == played.nest
+    and @lifts_allowed == played.lifts_allowed
+    and @readings.is_empty()
+    and @is_untouched()
+}
+
+pub fn Job.lifted(self) -> List<Stick> { @readings.map(reading => reading.stick) }
+
+// The sticks that were taken, and then any that spilled the nest.
+pub fn Job.pulled(self) -> List<Stick> {
+  if @spilled_by is some(stick) { @taken + [stick] } else { @taken }
+}
+
 // An unburdened stick comes away, and any other spills the nest.
 pub fn Job.pull(edit self, stick: Stick) {
   claim identical(@nest, old @nest) and @readings == old @readings
@@ -143,10 +189,29 @@ pub fn Job.pull_in_order(edit self, order: [Stick]) {
   spec is_complete = every stick in 0..old @nest.weights.size { order.has(stick) }
   claim if is_careful { @spilled_by is none }
   claim if is_careful and is_complete { @is_cleared() }
+  claim identical(self, Job { ..old self, taken: @taken, spilled_by: @spilled_by })
+
+  // Making another job's pulls again ends as that job did.
+  claim every played: Job {
+    if (old self).is_untouched() and played.nest == old @nest and order == played.pulled() {
+      @taken == played.taken and @spilled_by == played.spilled_by
+    }
+  }
 
   for at, stick in order {
     invariant if is_careful {
       @spilled_by is none and every pulled in order[..at] { not @is_in_nest(pulled) }
+    }
+
+    invariant identical(self, Job { ..old self, taken: @taken, spilled_by: @spilled_by })
+    invariant every played: Job {
+      if (old self).is_untouched() and played.nest == old @nest and order == played.pulled() {
+        if at <= played.taken.size {
+          @taken == played.taken[..at] and @spilled_by is none
+        } else {
+          @taken == played.taken and @spilled_by == played.spilled_by
+        }
+      }
     }
 
     @pull(stick)

@@ -1,7 +1,8 @@
 // A round as it's kept in the browser. Only the moves are kept, and they're played again through
 // the rules, so a save that has been tampered with can't break them.
 import json { Json }
-import ./pile { Crossing, Pile }
+import ./builder { build }
+import ./pile { Crossing, Pile, crossings_make_the_pile }
 import ./roofs { Roof }
 import ./round { Round, Seed }
 import ./sticks { Stick }
@@ -18,25 +19,59 @@ pub data Save {
 pub Save is Json
 
 pub fn Save.of(round: Round) -> Save {
-  var pulled = round.job.taken
-  if round.job.spilled_by is some(stick) { pulled.push(stick) }
   Save {
     roof: round.roof,
     seed: round.seed,
-    lifted: round.job.readings.map(reading => reading.stick),
-    pulled,
+    lifted: round.job.lifted(),
+    pulled: round.job.pulled(),
     drawn: round.drawing.crossings,
     had_hint: round.had_hint,
   }
 }
 
 pub fn Save.replayed(self) -> Round {
+  // A round comes back just as it was saved, so a reload gives back no lift, spill or hint.
+  claim every played: Round {
+    if Save.of(played) returns save {
+      if save == self and is_on_its_own_nest(played) { result == played }
+    }
+  }
+
+  // Whatever a save says, it can't bring in another nest, more lifts or a stick that isn't there.
+  claim is_on_its_own_nest(result)
+
   var round = Round(@roof, @seed)
-  for stick in @lifted { round.job.lift(stick) }
+  round.job.lift_in_order(@lifted)
   round.job.pull_in_order(@pulled)
-  round.drawing = Pile.of(@drawn.filter(it => max(it.upper, it.lower) < @roof.sticks))
+  round.drawing = redrawn(@drawn, @roof.sticks)
   round.had_hint = @had_hint
   round
+}
+
+fn redrawn(drawn: [Crossing], count: Size) -> Pile {
+  claim every c in result.crossings { c.upper < count and c.lower < count }
+  claim every drawing: Pile {
+    if drawing.crossings == drawn and every c in drawn { c.upper < count and c.lower < count } {
+      result == drawing
+    }
+  } by {
+    crossings_make_the_pile(drawing)
+  }
+
+  in_nest = drawn.filter(it => max(it.upper, it.lower) < count)
+  prove if every c in drawn { c.upper < count and c.lower < count } { in_nest == drawn }
+  Pile.of(in_nest)
+}
+
+// It has the nest and the lifts that its roof and seed name, and draws only that nest's sticks.
+spec fn is_on_its_own_nest(round: Round) -> Bool {
+  puzzle = build(round.roof, round.seed)
+  round.job.hidden() == puzzle.nest
+    and round.ribbons == puzzle.ribbons
+    and round.job.lifts_allowed == round.roof.lifts
+    and every c in round.drawing.crossings {
+      c.upper < round.roof.sticks and c.lower < round.roof.sticks
+    }
 }
 
 test "any save gives a round that saves and loads unchanged" (save: Save) {
