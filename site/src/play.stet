@@ -44,6 +44,12 @@ pub live phase: Phase = if @job.spilled_by is not none {
   :weighing
 }
 
+// The drawing has only this nest's sticks, or it wouldn't come back whole from a save.
+tested claim @drawing.crossings.all(c => max(c.upper, c.lower) < @weights.size)
+
+// The dial only shows a reading that a lift was spent on.
+tested claim if @hooked is some(reading) { @job.readings.has(reading) }
+
 fn opening_round() -> Round {
   save = @saved.value
   (roof, seed) = linked_nest() else return save.replayed()

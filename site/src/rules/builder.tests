@@ -88,3 +88,13 @@ test digest {
   :abbey   => "3f64d68c2e2a6416"
   :castle  => "a794c5c843348382"
 }
+
+test "what the sweep's lessons promise is true of the Mill's and the School's nests" (seed: Seed) {
+  mill = build(:mill, seed)
+  expect mill.nest.sticks().any(stick => mill.ribbons.all(it => mill.nest.pile.rests_on(stick, it)))
+
+  school = build(:school, seed)
+  others = school.nest.sticks().filter(stick => not school.ribbons.has(stick))
+  habits = others.map(stick => school.ribbons.map(it => school.nest.pile.rests_on(stick, it)))
+  expect Set.of(habits).size == others.size - 1
+}

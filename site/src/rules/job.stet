@@ -80,7 +80,11 @@ pub fn Job.is_in_nest(self, stick: Stick) -> Bool {
 
 pub fn Job.is_untouched(self) -> Bool { @taken.is_empty() and @spilled_by is none }
 
-pub fn Job.is_cleared(self) -> Bool { @nest.sticks().all(stick => @taken.has(stick)) }
+pub fn Job.is_cleared(self) -> Bool {
+  claim result == every stick in 0..@nest.weights.size { @taken.has(stick) }
+
+  @nest.sticks().all(stick => @taken.has(stick))
+}
 
 pub fn Job.is_over(self) -> Bool { @spilled_by is not none or @is_cleared() }
 
@@ -112,6 +116,13 @@ pub fn Job.fallen(self) -> List<Stick> {
 
 // The scale is put away once a stick has been taken, and it's never spent twice on one stick.
 pub fn Job.can_lift(self, stick: Stick) -> Bool {
+  claim result
+    == (@taken.size == 0
+      and @spilled_by is none
+      and @readings.size < @lifts_allowed
+      and stick < @nest.weights.size
+      and every reading in @readings { reading.stick != stick })
+
   @is_untouched() and @lifts_left() > 0 and @is_in_nest(stick) and not @is_lifted(stick)
 }
 
