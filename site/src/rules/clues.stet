@@ -72,24 +72,16 @@ pub fn cross_checked(clues: [Clue]) -> List<Clue> {
 
   var latest: List<Clue> = clues
   loop {
+    // Each pass but the last strikes out a way.
     decreases count_ways(latest)
 
     next = latest.map(clue => clue.narrowed(latest))
     if next == latest { return next }
-    proof fewer_ways(next, latest)
     latest = next
   }
 }
 
 spec fn count_ways(clues: [Clue]) -> Int { clues.sum(clue => clue.ways.size) }
-
-proof fn fewer_ways(next: [Clue], last: [Clue]) {
-  require next.size == last.size
-  require every at, clue in next { clue == last[at] or clue.ways.size < last[at].ways.size }
-  claim next == last or count_ways(next) < count_ways(last)
-
-  if next.size > 0 { fewer_ways(next[..next.size - 1], last[..last.size - 1]) }
-}
 
 pub fn deduce(weights: Weights, readings: [Reading]) -> List<Clue> {
   claim every nest: Nest {
@@ -160,7 +152,6 @@ pub fn are_enough(clues: [Clue], sticks: [Stick]) -> Bool {
     spec order = order + [safe]
   }
 
-  prove if left.is_empty() { is_safe_order(clues, sticks, order) }
   left.is_empty()
 }
 

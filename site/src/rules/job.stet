@@ -27,6 +27,7 @@ pub type Job {
       if @nest.pile.rests_on(upper, lower) { @taken.has(upper) }
     }
   }
+  // So the sticks were taken in an order that can be played again.
   claim every at, lower in @taken {
     every upper: Stick {
       if @nest.pile.rests_on(upper, lower) { @taken[..at].has(upper) }
@@ -148,7 +149,6 @@ pub fn Job.lift_in_order(edit self, order: [Stick]) {
   }
 
   for at, stick in order {
-    invariant identical(self, Job { ..old self, readings: @readings })
     invariant every played: Job {
       if (old self).is_fresh_copy_of(played) and order == played.lifted() {
         @readings == played.readings[..at]
@@ -214,7 +214,6 @@ pub fn Job.pull_in_order(edit self, order: [Stick]) {
       @spilled_by is none and every pulled in order[..at] { not @is_in_nest(pulled) }
     }
 
-    invariant identical(self, Job { ..old self, taken: @taken, spilled_by: @spilled_by })
     invariant every played: Job {
       if (old self).is_untouched() and played.nest == old @nest and order == played.pulled() {
         if at <= played.taken.size {

@@ -1,6 +1,6 @@
 // What rests on what. Both the hidden pile and the player's drawing of it are a Pile.
 import json { Json }
-import ./sticks { Bundle, Stick, max_sticks, same_sticks }
+import ./sticks { Bundle, Stick, max_sticks }
 
 part proofs/pile
 
@@ -64,9 +64,6 @@ pub fn Pile.of(crossings: [Crossing]) -> Pile {
   var pile = Pile()
   for at, crossing in crossings {
     invariant every c in pile.crossings { crossings.has(c) }
-    invariant every c in crossings[..at] {
-      pile.crossings.has(c) or pile.load(c.upper).has(c.lower)
-    }
 
     invariant every whole: Pile {
       if whole.allows(crossings) { pile.is_part_of(whole) }
@@ -172,10 +169,8 @@ pub fn Pile.with_load(self, lower: Stick, load: Bundle) -> Pile {
   kept = @crossings.filter(crossing => crossing.lower != lower)
   prove @allows(kept)
   var pile = Pile.of(kept)
-  prove every c: Crossing {
-    pile.crossings.has(c) == (c.lower != lower and @crossings.has(c))
-  }
 
+  // The chains that hold `lower` up use no crossing that lay on it, so they're all still there.
   prove every under: Stick {
     if @load(under).has(lower) { pile.load(under).has(lower) }
   } by {

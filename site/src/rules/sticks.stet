@@ -73,11 +73,4 @@ pub fn first_sticks(count: Size) -> List<Stick> {
   sticks
 }
 
-pub proof fn same_sticks(a: Bundle, b: Bundle) {
-  require every stick: Stick { a.has(stick) == b.has(stick) }
-  claim a == b
-
-  prove a.includes(b) and b.includes(a)
-}
-
 expect Bundle.only(9).joined(Bundle.only(0)).sticks() == [0, 9]

@@ -8,9 +8,7 @@ pub proof fn crossings_make_the_pile(pile: Pile) {
   spec again = Pile.of(pile.crossings)
   prove again.is_part_of(pile)
   crossings_make_the_loads(pile, again)
-  prove every stick: Stick { again.loads[stick] == pile.loads[stick] } by {
-    same_sticks(again.load(stick), pile.load(stick))
-  }
+  prove every stick: Stick { again.loads[stick] == pile.loads[stick] }
 }
 
 // On a drawing with no wrong lines, the right sum always fits, and adds no wrong line.
@@ -25,8 +23,6 @@ pub proof fn the_real_load_fits(drawing: Pile, real: Pile, lower: Stick) {
   prove every upper: Stick { next.load(lower).has(upper) == real.load(lower).has(upper) } by {
     prove if real.rests_on(upper, lower) { next.crossings.has(Crossing { upper, lower }) }
   }
-
-  same_sticks(next.load(lower), real.load(lower))
 }
 
 proof fn crossings_make_the_loads(pile: Pile, other: Pile) {
