@@ -1,3 +1,5 @@
+import ../rules/builder { build }
+
 fn expect_readable(pile: Pile) {
   layout = Layout.of(pile, 10)
   redrawn = Pile.of(layout.lines.map(line => line.crossing))
@@ -36,4 +38,31 @@ test "a line that follows from others is left out" {
     Crossing { upper: 1, lower: 0 },
   ]
   expect Layout.of(Pile.of(crossings), 3).lines.map(line => line.crossing) == crossings[1..]
+}
+
+// A hundred points from one end of a line to the other, as the page draws it.
+fn points_along(line: Line) -> List<Point> {
+  List.filled_by(101, step => {
+    (done, rest) = (F64(step) / 100.0, 1.0 - F64(step) / 100.0)
+    Point {
+      x: rest * rest * line.from.x + 2.0 * rest * done * line.bend.x + done * done * line.to.x,
+      y: rest * rest * line.from.y + 2.0 * rest * done * line.bend.y + done * done * line.to.y,
+    }
+  })
+}
+
+// A reader takes a line to join whichever sticks it touches.
+fn sticks_touched(layout: Layout, line: Line) -> List<Stick> {
+  points = points_along(line)
+  first_sticks(layout.places.size).filter(stick => points.any(point => {
+    (point.x - layout.places[stick].x).abs() <= token_width / 2.0 + 1.0
+      and (point.y - layout.places[stick].y).abs() <= token_height / 2.0 + 1.0
+  }))
+}
+
+// Birch and Dogwood both lie on Alder, and all three are drawn in one column.
+test "a line to a stick far below doesn't seem to end on one in between" {
+  layout = Layout.of(build(:castle, 13).nest.pile, 10)
+  birch_on_alder = layout.lines.filter(line => line.crossing == Crossing { upper: 1, lower: 0 })
+  expect birch_on_alder.map(line => sticks_touched(layout, line)) == [[0, 1]]
 }
