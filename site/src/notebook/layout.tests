@@ -1,7 +1,9 @@
 import ../rules/builder { build }
+import ../rules/roofs { Roof }
+import ../rules/round { Seed }
 
-fn expect_readable(pile: Pile) {
-  layout = Layout.of(pile, 10)
+fn expect_readable(pile: Pile, count: Size = 10) {
+  layout = Layout.of(pile, count)
   redrawn = Pile.of(layout.lines.map(line => line.crossing))
   for a, here in layout.places {
     expect token_width / 2.0 <= here.x <= width - token_width / 2.0
@@ -15,9 +17,14 @@ fn expect_readable(pile: Pile) {
         or (here.y - there.y).abs() >= token_height
     }
   }
+
+  for line in layout.lines {
+    expect sticks_touched(layout, line) == [line.crossing.upper, line.crossing.lower].sorted()
+    expect points_along(line).all(point => 0.0 < point.x < width and 0.0 < point.y < height)
+  }
 }
 
-test "any pile is drawn upright and in full, with no sticks overlapping" (
+test "any pile is drawn upright and in full, and each line touches just its own two sticks" (
   crossings: List<Crossing>,
 ) {
   expect_readable(Pile.of(crossings))
@@ -29,6 +36,11 @@ test "so is a tower of any height, with any number of sticks on top" {
     upper: at + 1,
     lower: min(at, tower - 1),
   })))
+}
+
+test "so is any nest's own pile" (roof: Roof, seed: Seed) {
+  set_time_limit(120s)
+  expect_readable(build(roof, seed).nest.pile, count: roof.sticks)
 }
 
 test "a line that follows from others is left out" {
