@@ -14,7 +14,7 @@ text { fill: var(--ink); font-size: 15px; text-anchor: middle; dominant-baseline
 .blank { fill: var(--faint-ink); font: italic 16px var(--font-heading); pointer-events: none }
 .tray { fill: #f3ead6; pointer-events: none }
 
-.line path { fill: none; transition: d 0.35s }
+.line path { fill: none; stroke-linejoin: round; transition: d 0.35s }
 .ink { stroke: #5b4029; stroke-width: 2; stroke-linecap: round; animation: appear 0.6s }
 .sketchpad .line, .sketchpad .token { cursor: pointer }
 .sketchpad .line:hover .ink { stroke: var(--brick); stroke-dasharray: 3 5 }

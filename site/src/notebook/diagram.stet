@@ -143,10 +143,10 @@ view Tray(plan: Layout) {
 }
 
 view Stroke(line: Line, ...g) {
-  curve = "M {line.from.x} {line.from.y} Q {line.bend.x} {line.bend.y} {line.to.x} {line.to.y}"
+  course = "M " + line.points.map(point => "{point.x} {point.y}").join(" L ")
   <g class="line" role="presentation" data-meaning={describe(line)} ...>
-    <path d={curve} stroke="transparent" stroke-width="16"/>
-    <path d={curve} class="ink"/>
+    <path d={course} stroke="transparent" stroke-width="16"/>
+    <path d={course} class="ink"/>
   </g>
 }
 

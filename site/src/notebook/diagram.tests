@@ -76,3 +76,12 @@ test "the real pile is shown only at the end, beside the drawing" {
   tab.click("Your drawing")
   expect lines(tab) == ["Cedar rests on Alder"]
 }
+
+// Birch, Dogwood and Alder are in one column, and Birch lies on Alder.
+test "a line that has a stick in its way is drawn round it" {
+  tab = open_tab("/?roof=castle&nest=13")
+  for step in ["Dismantle the nest", "Take Alder"] { tab.click(step) }
+  line = tab.bounding_box(css("[data-meaning='Birch rests on Alder'] .ink"))
+  dogwood = tab.bounding_box(css(".token", text: "D 14"))
+  expect line.x < dogwood.x and line.y < dogwood.y
+}

@@ -1,4 +1,5 @@
 // Arranges a pile on the page, so that each stick is above all those that it rests on.
+import ./ways { Obstacle, shortest_way }
 import ../point { Point }
 import ../rules/pile { Crossing, Pile }
 import ../rules/sticks { Stick, first_sticks }
@@ -14,8 +15,11 @@ pub const tray_top = height - 44.0
 const widest_gap = 104.0
 const tallest_gap = 80.0
 
-// A line curves toward `bend`, to get round any sticks that are in its way.
-pub data Line { key crossing: Crossing, from: Point, bend: Point, to: Point }
+// No line comes this near to the middle of a stick that isn't one of its two.
+const clearance = Point { x: token_width / 2.0 + 5.0, y: token_height / 2.0 + 2.0 }
+
+// A line runs straight from each of its points to the next, and bends to get round other sticks.
+pub data Line { key crossing: Crossing, points: List<Point> }
 pub data Layout { places: List<Point>, lines: List<Line>, has_tray: Bool }
 
 pub fn Layout.of(pile: Pile, count: Size) -> Layout {
@@ -37,8 +41,12 @@ pub fn Layout.of(pile: Pile, count: Size) -> Layout {
   }
 
   // A crossing that follows from others needs no line.
-  shown = pile.crossings.filter(c => pile.between(c.upper, c.lower) is none)
-  Layout { places, lines: shown.map(c => route(c, places)), has_tray: not loose.is_empty() }
+  var lines = List<Line>()
+  for crossing in pile.crossings.filter(c => pile.between(c.upper, c.lower) is none) {
+    lines.push(route(crossing, places, lines))
+  }
+
+  Layout { places, lines, has_tray: not loose.is_empty() }
 }
 
 pub fn Layout.stick_at(self, point: Point) -> Stick? {
@@ -77,26 +85,29 @@ fn spread(edit places: List<Point>, row: [Stick], y: F64, lean: F64) {
   }
 }
 
-// Takes the straightest of the curves that pass behind the fewest sticks.
-fn route(crossing: Crossing, places: [Point]) -> Line {
+// A line that touched a third stick would seem to end on it. And if two lines shared a bend, it
+// wouldn't be clear which went where.
+fn route(crossing: Crossing, places: [Point], earlier: [Line]) -> Line {
   (upper, lower) = (places[crossing.upper], places[crossing.lower])
-  from = Point { x: upper.x, y: upper.y + token_height / 2.0 - 2.0 }
-  to = Point { x: lower.x, y: lower.y - token_height / 2.0 + 2.0 }
   others = places.filter(place => place != upper and place != lower)
-  curves = [0.0, 40.0, -40.0, 80.0, -80.0, 130.0, -130.0].map(swerve => {
-    bend = Point { x: (from.x + to.x) / 2.0 + swerve, y: (from.y + to.y) / 2.0 }
-    Line { crossing, from, bend, to }
-  })
+  points = shortest_way(
+    Point { x: upper.x, y: upper.y + token_height / 2.0 },
+    Point { x: lower.x, y: lower.y - token_height / 2.0 },
+    others.flat_map(place => bends_round(place)),
+    others.map(place => Obstacle { middle: place, reach: clearance }),
+    earlier.flat_map(line => line.points),
+  )
 
-  curves.min_by(line => others.count(place => line.passes_behind(place))) else curves[0]
+  Line { crossing, points }
 }
 
-fn Line.passes_behind(self, place: Point) -> Bool {
-  for step in 1..24 {
-    (done, rest) = (F64(step) / 24.0, 1.0 - F64(step) / 24.0)
-    x = rest * rest * @from.x + 2.0 * rest * done * @bend.x + done * done * @to.x
-    if is_over(Point { x, y: rest * @from.y + done * @to.y }, place) { return true }
-  }
+// These are off a stick's corners, in two lanes on each side.
+fn bends_round(place: Point) -> List<Point> {
+  (near, far) = (token_width / 2.0 + 8.0, token_width / 2.0 + 18.0)
+  edge = token_height / 2.0 + 6.0
+  bends = [-far, -near, near, far].flat_map(across => {
+    [-edge, edge].map(down => Point { x: place.x + across, y: place.y + down })
+  })
 
-  false
+  bends.filter(bend => 0.0 < bend.x < width)
 }

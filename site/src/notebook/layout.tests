@@ -52,15 +52,21 @@ test "a line that follows from others is left out" {
   expect Layout.of(Pile.of(crossings), 3).lines.map(line => line.crossing) == crossings[1..]
 }
 
-// A hundred points from one end of a line to the other, as the page draws it.
+// A hundred points on each stretch of a line, as the page draws it.
 fn points_along(line: Line) -> List<Point> {
-  List.filled_by(101, step => {
-    (done, rest) = (F64(step) / 100.0, 1.0 - F64(step) / 100.0)
-    Point {
-      x: rest * rest * line.from.x + 2.0 * rest * done * line.bend.x + done * done * line.to.x,
-      y: rest * rest * line.from.y + 2.0 * rest * done * line.bend.y + done * done * line.to.y,
+  var points = List<Point>()
+  for at in 1..line.points.size {
+    (from, to) = (line.points[at - 1], line.points[at])
+    for step in 0..=100 {
+      share = F64(step) / 100.0
+      points.push(Point {
+        x: from.x + (to.x - from.x) * share,
+        y: from.y + (to.y - from.y) * share,
+      })
     }
-  })
+  }
+
+  points
 }
 
 // A reader takes a line to join whichever sticks it touches.
@@ -77,4 +83,30 @@ test "a line to a stick far below doesn't seem to end on one in between" {
   layout = Layout.of(build(:castle, 13).nest.pile, 10)
   birch_on_alder = layout.lines.filter(line => line.crossing == Crossing { upper: 1, lower: 0 })
   expect birch_on_alder.map(line => sticks_touched(layout, line)) == [[0, 1]]
+}
+
+// Where the sticks go depends only on how many are in each row and whether any are loose, so this
+// tries every line that can be drawn. Each bit of `breaks` starts a new row.
+test "there's a way between any two sticks, however the rows are filled" {
+  set_time_limit(120s)
+  (used, part) = (each(2..=10), each(0..8))
+  for breaks in 1..(1 << (used - 1)) {
+    if breaks % 8 != part { continue }
+    var crossings = List<Crossing>(), below = 0, start = 0
+    for upper in 1..used {
+      if ((breaks >> (upper - 1)) & 1) == 1 { (below, start) = (start, upper) }
+      for lower in below..start { crossings.push(Crossing { upper, lower }) }
+    }
+
+    pile = Pile.of(crossings)
+    for count in used..=min(used + 1, 10) {
+      layout = Layout.of(pile, count)
+      for upper in first_sticks(used) {
+        for lower in first_sticks(used).filter(it => pile.rests_on(upper, it)) {
+          line = route(Crossing { upper, lower }, layout.places, [])
+          expect sticks_touched(layout, line) == [lower, upper]
+        }
+      }
+    }
+  }
 }
