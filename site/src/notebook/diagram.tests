@@ -1,4 +1,7 @@
-import test_tabs { BrowserTab, css, open_tab }
+import json
+import test_tabs { BrowserTab, css, open_blank_tab, open_tab, wait }
+import ../rules/pile { Crossing }
+import ../rules/save { Save }
 
 with test_tabs
 
@@ -84,4 +87,32 @@ test "a line that has a stick in its way is drawn round it" {
   line = tab.bounding_box(css("[data-meaning='Birch rests on Alder'] .ink"))
   dogwood = tab.bounding_box(css(".token", text: "D 14"))
   expect line.x < dogwood.x and line.y < dogwood.y
+}
+
+fn open_drawing(drawn: [Crossing]) -> BrowserTab {
+  tab = open_blank_tab()
+  tab.store(:local, "round", json.encode(Save { roof: :castle, seed: 5, drawn }))
+  tab.visit("/")
+  tab
+}
+
+fn click_at(tab: BrowserTab, point: Point) {
+  tab.point_at(css(".sketchpad"), point.x, point.y)
+  tab.pointer_down()
+  tab.pointer_up()
+}
+
+// Seven rows high, with Birch's and Juniper's lines running side by side to Alder.
+fn tall_drawing() -> List<Crossing> {
+  pairs: List<(Stick, Stick)> = [
+    (1, 0), (2, 1), (3, 2), (4, 3), (5, 4), (6, 5), (7, 5), (6, 8), (9, 0), (7, 9),
+  ]
+  pairs.map(((upper, lower)) => Crossing { upper, lower })
+}
+
+test "a click on a line rubs out that line, and not the one beside it" {
+  tab = open_drawing(tall_drawing())
+  before = lines(tab)
+  click_at(tab, Point { x: 265.0, y: 208.0 })
+  expect lines(tab) == before.filter(line => line != "Birch rests on Alder")
 }
