@@ -1,5 +1,7 @@
 import json
 import test_tabs { BrowserTab, css, open_blank_tab, open_tab, wait }
+import ./layout { points_along }
+import ../rules/builder { build }
 import ../rules/pile { Crossing }
 import ../rules/save { Save }
 
@@ -115,4 +117,41 @@ test "a click on a line rubs out that line, and not the one beside it" {
   before = lines(tab)
   click_at(tab, Point { x: 265.0, y: 208.0 })
   expect lines(tab) == before.filter(line => line != "Birch rests on Alder")
+}
+
+// The points of a line where it shows on its own, clear of the sticks and of the other lines.
+fn plain_points(layout: Layout, line: Line) -> List<Point> {
+  others = layout.lines.filter(it => it != line).flat_map(it => points_along(it))
+  points_along(line).filter(point => {
+    others.all(other => point.distance_to(other) > 4.0) and layout.places.all(place => {
+      (point.x - place.x).abs() > token_width / 2.0 + 2.0
+        or (point.y - place.y).abs() > token_height / 2.0 + 2.0
+    })
+  })
+}
+
+test "a click anywhere that a line shows on its own rubs out just that line" {
+  set_time_limit(120s)
+  drawn = each(
+    tall_drawing(),
+    build(:castle, 0).nest.pile.crossings,
+    build(:castle, 13).nest.pile.crossings,
+  )
+  (tab, pile) = (open_drawing(drawn), Pile.of(drawn))
+  layout = Layout.of(pile, 10)
+  var tried = 0
+  for line in layout.lines {
+    points = plain_points(layout, line)
+    if points.is_empty() { continue }
+    for at in [0, points.size / 2, points.size - 1] {
+      click_at(tab, points[at])
+      expect lines(tab) == Layout.of(pile.without(line.crossing), 10).lines.map(describe)
+      tab.click("Undo")
+      wait(1s)
+    }
+
+    tried += 1
+  }
+
+  expect tried >= 9
 }

@@ -53,7 +53,7 @@ test "a line that follows from others is left out" {
 }
 
 // A hundred points on each stretch of a line, as the page draws it.
-fn points_along(line: Line) -> List<Point> {
+pub fn points_along(line: Line) -> List<Point> {
   var points = List<Point>()
   for at in 1..line.points.size {
     (from, to) = (line.points[at - 1], line.points[at])
