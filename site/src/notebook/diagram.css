@@ -14,10 +14,10 @@ text { fill: var(--ink); font-size: 15px; text-anchor: middle; dominant-baseline
 .blank { fill: var(--faint-ink); font: italic 16px var(--font-heading); pointer-events: none }
 .tray { fill: #f3ead6; pointer-events: none }
 
-.line path { fill: none; stroke-linejoin: round; transition: d 0.35s }
+.line path { fill: none; stroke-linejoin: round; transition: d 0.35s; pointer-events: none }
 .ink { stroke: #5b4029; stroke-width: 2; stroke-linecap: round; animation: appear 0.6s }
-.sketchpad .line, .sketchpad .token { cursor: pointer }
-.sketchpad .line:hover .ink { stroke: var(--brick); stroke-dasharray: 3 5 }
+.aimed, .sketchpad .token { cursor: pointer }
+.aimed .ink { stroke: var(--brick); stroke-dasharray: 3 5 }
 .pending { stroke: var(--brick); stroke-width: 2; stroke-dasharray: 5 4 }
 
 .token { outline: none; transition: transform 0.35s }
@@ -26,5 +26,11 @@ text { fill: var(--ink); font-size: 15px; text-anchor: middle; dominant-baseline
 .gone text { fill: #94866d }
 .token:focus-visible .log { stroke: #14508c; stroke-width: 3.5 }
 .token:is([aria-pressed="true"], .target, .culprit) .log { stroke: #c8322b; stroke-width: 3.5 }
+
+/* A finger needs room round a stick, but a mouse needs to reach the lines there. */
+.margin { pointer-events: none }
+@media (pointer: coarse) {
+  .margin { pointer-events: auto }
+}
 
 @keyframes appear { from, 40% { opacity: 0 } }

@@ -13,6 +13,7 @@ data Drag { stick: Stick, pointer: Point? = none }
 pub view Sketchpad() {
   var picked: Stick? = none
   var drag: Drag? = none
+  var hover: Point? = none
 
   // A mouse's drag ends with a click, which mustn't pick the stick.
   var was_dragged = false
@@ -35,7 +36,7 @@ pub view Sketchpad() {
 
   fn follow(event: PointerEvent) {
     held = @drag else return
-    pointer = Point { x: event.x * width / event.width, y: event.y * height / event.height }
+    pointer = on_paper(event)
     if held.pointer is none and @plan.stick_at(pointer) == held.stick { return }
     @drag = Drag { stick: held.stick, pointer }
     @picked = none
@@ -55,6 +56,12 @@ pub view Sketchpad() {
     @picked = none
   }
 
+  fn rub_out(point: Point) {
+    cancel()
+    if @plan.line_at(point) is some(crossing) { play.redraw(play.drawing.without(crossing)) }
+  }
+
+  aimed_at = if @hover is some(point) { @plan.line_at(point) } else { none }
   target = if @drag?.pointer is some(pointer) { @plan.stick_at(pointer) } else { none }
 
   <svg
@@ -68,10 +75,20 @@ pub view Sketchpad() {
     on.pointercancel={cancel()}
     on.keydown.escape={cancel()}
   >
-    <rect role="presentation" width={width} height={height} fill="transparent" on.click={cancel()}/>
+    // The paper hears the clicks on lines, since margins of their own would cover each other.
+    <rect
+      role="presentation"
+      class.aimed={aimed_at is not none}
+      width={width}
+      height={height}
+      fill="transparent"
+      on.click={rub_out(on_paper(event))}
+      on.pointermove={@hover = on_paper(event)}
+      on.pointerleave={@hover = none}
+    />
     <Tray plan={@plan}/>
     for line in @plan.lines {
-      <Stroke line={line} on.click={play.redraw(play.drawing.without(line.crossing))}/>
+      <Stroke line={line} class.aimed={aimed_at == line.crossing}/>
     }
     if @drag is some(held) and held.pointer is some(to) {
       from = @plan.places[held.stick]
@@ -102,6 +119,11 @@ pub view Sketchpad() {
       "Drag a stick onto one it rests on. Click a line to erase it."
     }
   </p>
+}
+
+// The event's element has to be the size of the whole picture.
+fn on_paper(event: PointerEvent) -> Point {
+  Point { x: event.x * width / event.width, y: event.y * height / event.height }
 }
 
 // A pile that can only be looked at.
@@ -145,7 +167,6 @@ view Tray(plan: Layout) {
 view Stroke(line: Line, ...g) {
   course = "M " + line.points.map(point => "{point.x} {point.y}").join(" L ")
   <g class="line" role="presentation" data-meaning={describe(line)} ...>
-    <path d={course} stroke="transparent" stroke-width="16"/>
     <path d={course} class="ink"/>
   </g>
 }
@@ -153,7 +174,7 @@ view Stroke(line: Line, ...g) {
 view Token(stick: Stick, place: Point, ...g) {
   weight = play.weights.get(stick) else return
   <g class="token" style.transform="translate({place.x}px, {place.y}px)" ...>
-    <rect x="-25" y="-19" width="50" height="38" fill="transparent"/>
+    <rect class="margin" x="-25" y="-19" width="50" height="38" fill="transparent"/>
     <rect
       class="log"
       x={-token_width / 2.0}

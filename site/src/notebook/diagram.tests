@@ -1,5 +1,5 @@
 import json
-import test_tabs { BrowserTab, css, open_blank_tab, open_tab, wait }
+import test_tabs { BrowserTab, css, open_blank_tab, open_tab }
 import ./layout { points_along }
 import ../rules/builder { build }
 import ../rules/pile { Crossing }
@@ -93,6 +93,7 @@ test "a line that has a stick in its way is drawn round it" {
 
 fn open_drawing(drawn: [Crossing]) -> BrowserTab {
   tab = open_blank_tab()
+  tab.set_reduced_motion(true)
   tab.store(:local, "round", json.encode(Save { roof: :castle, seed: 5, drawn }))
   tab.visit("/")
   tab
@@ -117,6 +118,14 @@ test "a click on a line rubs out that line, and not the one beside it" {
   before = lines(tab)
   click_at(tab, Point { x: 265.0, y: 208.0 })
   expect lines(tab) == before.filter(line => line != "Birch rests on Alder")
+}
+
+test "the line that a click would rub out is marked, and a click far from any does nothing" {
+  tab = open_drawing(tall_drawing())
+  tab.point_at(css(".sketchpad"), 265.0, 205.0)
+  expect tab.attribute(css(".line.aimed"), "data-meaning") == "Birch rests on Alder"
+  click_at(tab, Point { x: 460.0, y: 30.0 })
+  expect tab.count(css(".aimed")) == 0 and tab.count(css(".line")) == 10
 }
 
 // The points of a line where it shows on its own, clear of the sticks and of the other lines.
@@ -145,13 +154,14 @@ test "a click anywhere that a line shows on its own rubs out just that line" {
     if points.is_empty() { continue }
     for at in [0, points.size / 2, points.size - 1] {
       click_at(tab, points[at])
-      expect lines(tab) == Layout.of(pile.without(line.crossing), 10).lines.map(describe)
+      expect tab.attribute(css(".sketchpad"), "aria-description")
+        == describe_all(Layout.of(pile.without(line.crossing), 10))
       tab.click("Undo")
-      wait(1s)
     }
 
     tried += 1
   }
 
-  expect tried >= 9
+  // Two of the tall drawing's ten lines run close beside another all the way.
+  expect tried >= layout.lines.size - 2
 }

@@ -14,6 +14,7 @@ pub const tray_top = height - 44.0
 
 const widest_gap = 104.0
 const tallest_gap = 80.0
+const line_margin = 8.0
 
 // No line comes this near to the middle of a stick that isn't one of its two.
 const clearance = Point { x: token_width / 2.0 + 5.0, y: token_height / 2.0 + 2.0 }
@@ -51,6 +52,21 @@ pub fn Layout.of(pile: Pile, count: Size) -> Layout {
 
 pub fn Layout.stick_at(self, point: Point) -> Stick? {
   Stick.of(try @places.find_where(place => is_over(point, place)))
+}
+
+// The nearest line, if one is near enough to be meant.
+pub fn Layout.line_at(self, point: Point) -> Crossing? {
+  nearest = try @lines.min_by(line => line.distance_to(point))
+  if nearest.distance_to(point) <= line_margin { nearest.crossing } else { none }
+}
+
+fn Line.distance_to(self, point: Point) -> F64 {
+  var least = width
+  for at in 1..@points.size {
+    least = min(least, point.distance_to(point.nearest_between(@points[at - 1], @points[at])))
+  }
+
+  least
 }
 
 fn is_over(point: Point, place: Point) -> Bool {
