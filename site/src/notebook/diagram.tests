@@ -165,3 +165,35 @@ test "a click anywhere that a line shows on its own rubs out just that line" {
   // Two of the tall drawing's ten lines run close beside another all the way.
   expect tried >= layout.lines.size - 2
 }
+
+test "a drag that's given up with Escape leaves no stick chosen" {
+  tab = open_tab("/")
+  tab.hover("Draw Alder")
+  tab.pointer_down()
+  tab.point_at(css(".sketchpad"), 200.0, 100.0)
+  tab.press("escape")
+  tab.pointer_up()
+  tab.click("Draw Birch")
+  expect lines(tab) == []
+}
+
+test "a second finger doesn't take over a drag" {
+  (tab, pad) = (open_tab("/"), css(".sketchpad"))
+  tab.finger_down(pad, 146.0, 228.0)
+  tab.finger_down(pad, 354.0, 228.0, finger: 2)
+  tab.finger_move(pad, 250.0, 228.0)
+  tab.finger_up()
+  tab.finger_up(finger: 2)
+  expect lines(tab) == ["Alder rests on Birch"]
+}
+
+test "a key that's held down chooses a stick once" {
+  tab = open_tab("/")
+  tab.press_in("Draw Alder", "enter")
+  tab.focus("Draw Birch")
+  tab.key_down("enter")
+  tab.key_repeat("enter")
+  tab.key_up("enter")
+  tab.press_in("Draw Cedar", "enter")
+  expect lines(tab) == ["Alder rests on Birch"]
+}
