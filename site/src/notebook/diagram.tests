@@ -197,3 +197,42 @@ test "a key that's held down chooses a stick once" {
   tab.press_in("Draw Cedar", "enter")
   expect lines(tab) == ["Alder rests on Birch"]
 }
+
+type Upset = escape | finger_on_a_stick | finger_on_the_paper
+
+fn upset_a_drag(tab: BrowserTab, upset: Upset) {
+  if upset == :escape { return tab.press("escape") }
+  pad = css(".sketchpad")
+  tab.finger_down(pad, 354.0, if upset == :finger_on_a_stick { 228.0 } else { 100.0 }, finger: 2)
+  tab.finger_move(pad, 420.0, 40.0, finger: 2)
+  tab.finger_up(finger: 2)
+}
+
+test "whatever happens in a drag, it draws its own line or is given up, and leaves nothing begun" {
+  set_time_limit(120s)
+  (is_touch, upset, upset_at) = (each(false, true), each(Upset.all), each(0..3))
+  (tab, pad) = (open_tab("/"), css(".sketchpad"))
+  tab.focus("Draw Alder")
+
+  // From Alder, across the paper, to Birch.
+  for at, (x, y) in [(146.0, 228.0), (200.0, 100.0), (250.0, 228.0)] {
+    if not is_touch {
+      tab.point_at(pad, x, y)
+      if at == 0 { tab.pointer_down() }
+    } else if at == 0 {
+      tab.finger_down(pad, x, y)
+    } else {
+      tab.finger_move(pad, x, y)
+    }
+
+    if at == upset_at { upset_a_drag(tab, upset) }
+  }
+
+  if is_touch { tab.finger_up() } else { tab.pointer_up() }
+  expect lines(tab).join("") == if upset == :escape { "" } else { "Alder rests on Birch" }
+  expect tab.count(css(".pending, .token[aria-pressed=true]")) == 0
+
+  // The next gesture isn't lost to this one.
+  tab.click("Draw Cedar")
+  expect tab.texts(css(".token[aria-pressed=true]")) == ["C 12"]
+}
