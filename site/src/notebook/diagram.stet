@@ -8,14 +8,15 @@ import ../rules/sticks { Stick }
 import ../woods { name, wood }
 
 // `pointer` is none until the pointer has left the stick, since till then this may be a click.
-data Drag { stick: Stick, pointer: Point? = none }
+// A drag belongs to the mouse or the finger that began it, and takes no notice of any other.
+data Drag { stick: Stick, pointer_id: Int, pointer: Point? = none }
 
 pub view Sketchpad() {
   var picked: Stick? = none
   var drag: Drag? = none
   var hover: Point? = none
 
-  // A mouse's drag ends with a click, which mustn't pick the stick.
+  // A mouse's drag ends with a click, even if it was given up, and that mustn't pick the stick.
   var was_dragged = false
 
   live plan = Layout.of(play.drawing, play.weights.size)
@@ -29,20 +30,25 @@ pub view Sketchpad() {
     if upper != stick { pencil.toggle(upper, stick) }
   }
 
-  fn grab(stick: Stick) {
-    @drag = Drag { stick }
+  fn is_stray(event: PointerEvent) -> Bool { @drag is some(held) and held.pointer_id != event.id }
+
+  fn grab(stick: Stick, event: PointerEvent) {
+    if event.button != 0 or is_stray(event) { return }
+    @drag = Drag { stick, pointer_id: event.id }
     @was_dragged = false
   }
 
   fn follow(event: PointerEvent) {
+    if is_stray(event) { return }
     held = @drag else return
     pointer = on_paper(event)
     if held.pointer is none and @plan.stick_at(pointer) == held.stick { return }
-    @drag = Drag { stick: held.stick, pointer }
+    @drag = Drag { ..held, pointer }
     @picked = none
   }
 
-  fn release() {
+  fn release(event: PointerEvent) {
+    if is_stray(event) { return }
     held = @drag.take() else return
     pointer = held.pointer else return
     @was_dragged = true
@@ -52,7 +58,7 @@ pub view Sketchpad() {
   }
 
   fn cancel() {
-    @drag = none
+    if @drag.take() is not none { @was_dragged = true }
     @picked = none
   }
 
@@ -71,8 +77,8 @@ pub view Sketchpad() {
     aria-label="Your drawing"
     aria-description={describe_all(@plan)}
     on.pointermove={follow(event)}
-    on.pointerup={release()}
-    on.pointercancel={cancel()}
+    on.pointerup={release(event)}
+    on.pointercancel={if not is_stray(event) { cancel() }}
     on.keydown.escape={cancel()}
   >
     // The paper hears the clicks on lines, since margins of their own would cover each other.
@@ -104,11 +110,11 @@ pub view Sketchpad() {
         tabindex="0"
         aria-label="Draw {name(stick)}"
         aria-pressed={@picked == stick}
-        on.pointerdown={if event.button == 0 { grab(stick) }}
+        on.pointerdown={grab(stick, event)}
         on.pointermove={}
         on.click={if not replace(edit @was_dragged, false) { pick(stick) }}
-        on.keydown.enter={pick(stick)}
-        on.keydown.space.prevent={pick(stick)}
+        on.keydown.enter={if not event.repeat { pick(stick) }}
+        on.keydown.space.prevent={if not event.repeat { pick(stick) }}
       />
     }
   </svg>
