@@ -65,3 +65,11 @@ test "a save from an earlier visit opens where it left off" {
   for stick in ["Elm", "Fir", "Cedar", "Dogwood", "Alder", "Gorse"] { tab.click("Take {stick}") }
   expect tab.texts(css(".awards .won")) == ["Nest moved", "Drawing adds up"]
 }
+
+test "a link to another nest doesn't throw away the one that's being played" {
+  tab = open_tab("/?roof=castle&nest=5")
+  for step in ["Lift Alder", "Hazel on Alder"] { tab.click(step) }
+  tab.close()
+  open_tab("/?roof=mill&nest=5").close()
+  expect open_tab("/").texts(css(".tally")) == ["112 to find"]
+}
