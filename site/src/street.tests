@@ -58,3 +58,46 @@ test "feathers go to the roof that earned them, and a spill earns none" {
   expect tab.is_visible("The nest spilled") and tab.count(css(".awards")) == 0
   expect tab.count(css("[aria-label=Forge] .won")) == 2 and tab.count(css("nav .won")) == 2
 }
+
+type Exit = own_roof | other_roof | link
+
+fn leave(tab: BrowserTab, exit: Exit) {
+  match exit {
+    :own_roof => tab.click("Bakery")
+    :other_roof => tab.click("Mill")
+    :link => tab.visit("/?roof=mill&nest=5")
+  }
+}
+
+test "however a nest is left, any work on it is kept until the player agrees to lose it" {
+  work = each("Lift Birch", "Draw Alder,Draw Birch", "Dismantle the nest,Take Alder")
+  (tab, exit) = (open_tab("/"), each(Exit.all))
+  for step in work.split(',') { tab.click(step) }
+  kept = tab.stored(:local, "round")
+  leave(tab, exit)
+  expect tab.is_visible("Leave this nest?") and tab.stored(:local, "round") == kept
+  tab.click("Stay")
+  tab.reload()
+  expect not tab.is_visible("Leave this nest?") and tab.stored(:local, "round") == kept
+  expect tab.texts(css(".token")) == ["A 3", "B 7", "C 12"]
+
+  leave(tab, exit)
+  tab.click("Leave")
+  tab.reload()
+  expect tab.texts(css("[aria-current=true]"))
+    == [if exit == :own_roof { "Bakery" } else { "Mill" }]
+  expect tab.count(css(".reading, .line, .taken")) == 0 and tab.address() == "/"
+}
+
+test "a nest that's untouched or over is left with no question" {
+  tab = open_tab("/")
+  match each(0..3) {
+    0 => tab.click("Hint")
+    1 => clear_first_nest(tab, ["Lift Birch"])
+    else => for step in ["Lift Birch", "Dismantle the nest", "Take Cedar"] { tab.click(step) }
+  }
+
+  kept = tab.stored(:local, "round")
+  leave(tab, each(Exit.all))
+  expect not tab.is_visible("Leave this nest?") and tab.stored(:local, "round") != kept
+}
