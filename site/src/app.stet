@@ -24,6 +24,13 @@ claim never uses Job.pull except [play.choose, Save.replayed]
 // Advice comes only from the call that gives up the feather for no hints.
 claim never uses advise except [play.ask_for_hint]
 
+// A nest with work on it is only replaced if the player has agreed to that.
+claim never uses Round.new except [play.begin, Save.replayed]
+
+claim before play.begin(_, _) {
+  Round.has_work_to_lose returned false or dialog.confirm returned true
+}
+
 type Command = undo | help
 
 const commands = [

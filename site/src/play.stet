@@ -2,6 +2,7 @@
 import router
 import storage
 import extra/undo
+import widgets/dialog
 import ./links { linked_nest }
 import ./progress
 import ./rules/advice { advise }
@@ -9,7 +10,7 @@ import ./rules/feathers
 import ./rules/nest { Reading }
 import ./rules/pile { Pile }
 import ./rules/roofs { Roof }
-import ./rules/round { Round, seed_count }
+import ./rules/round { Round, Seed, seed_count }
 import ./rules/save { Save }
 import ./rules/sticks { Stick }
 import ./sweep
@@ -20,7 +21,7 @@ pub type Phase = weighing | dismantling | cleared | spilled
 // Everyone begins with the same nest.
 live saved = storage.slot("round", Save { roof: :bakery, seed: 15 })
 
-pub var round = opening_round()
+pub var round = saved_round()
 var is_scale_away = false
 pub var history = undo.History<Pile>.new()
 
@@ -50,15 +51,14 @@ tested claim @drawing.crossings.all(c => max(c.upper, c.lower) < @weights.size)
 // The dial only shows a reading that a lift was spent on.
 tested claim if @hooked is some(reading) { @job.readings.has(reading) }
 
-fn opening_round() -> Round {
-  save = @saved.value
-  (roof, seed) = linked_nest() else return save.replayed()
-  if (roof, seed) == (save.roof, save.seed) { save.replayed() } else { Round(roof, seed) }
-}
+fn saved_round() -> Round { @saved.value.replayed() }
 
-// If a link stayed in the address, a reload would go back to its nest from a later one.
-task forget_link {
-  if linked_nest() is not none { router.replace("/") }
+task follow_link {
+  (roof, seed) = linked_nest() else return
+  if (roof, seed) != (@round.roof, @round.seed) { await move_to(roof, seed) }
+
+  // If the link stayed in the address, a reload would go back to its nest from a later one.
+  router.replace("/")
 }
 
 task keep_round {
@@ -67,15 +67,35 @@ task keep_round {
   @saved.set(Save.of(@round))
 }
 
-fn begin(take next: Round) {
-  @round = next
+fn move_to(roof: Roof, seed: Seed) {
+  if @round.has_work_to_lose() {
+    detail = "Your readings and your drawing will be lost."
+    if not await dialog.confirm(
+      "Leave this nest?",
+      detail: detail,
+      accept: "Leave",
+      decline: "Stay",
+    ) {
+      return
+    }
+  }
+
+  begin(roof, seed)
+}
+
+fn begin(roof: Roof, seed: Seed) {
+  @round = Round(roof, seed)
   @history.clear()
   @is_scale_away = false
   @hooked = none
   @remark = ""
 }
 
-pub fn climb(roof: Roof) { begin(Round(roof, Random.below(seed_count))) }
+pub action climb(roof: Roof) {
+  skip if running
+
+  await move_to(roof, Random.below(seed_count))
+}
 
 pub fn choose(stick: Stick) {
   match @phase {

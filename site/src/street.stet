@@ -1,6 +1,5 @@
 // The row of roofs to choose from.
 import icons { Icon }
-import widgets/dialog
 import ./play
 import ./progress
 import ./rules/feathers { Feather }
@@ -21,7 +20,7 @@ view House(roof: Roof) {
     aria-description="{roof.sticks} sticks, {won.with_noun("feather", "feathers")} won"
     aria-current={roof == play.round.roof}
     data-tip="{roof.sticks} sticks and {roof.lifts.with_noun("lift", "lifts")}"
-    on.click={visit(roof)}
+    on.click={play.climb(roof)}
   >
     {roof.title}
     <span class="feathers">
@@ -30,23 +29,4 @@ view House(roof: Roof) {
       }
     </span>
   </button>
-}
-
-action visit(roof: Roof) {
-  skip if running
-
-  has_begun = not play.job.readings.is_empty() or not play.job.is_untouched()
-  if has_begun and not play.job.is_over() {
-    detail = "Your readings and your drawing will be lost."
-    if not await dialog.confirm(
-      "Leave this nest?",
-      detail: detail,
-      accept: "Leave",
-      decline: "Stay",
-    ) {
-      return
-    }
-  }
-
-  play.climb(roof)
 }

@@ -38,3 +38,8 @@ pub fn Round.new(roof: Roof, seed: Seed) -> Round {
   Puzzle { nest, ribbons } = build(roof, seed)
   Round { roof, seed, ribbons, job: Job(nest, roof.lifts) }
 }
+
+pub fn Round.has_work_to_lose(self) -> Bool {
+  not @job.is_over()
+    and not (@job.readings.is_empty() and @job.taken.is_empty() and @drawing.crossings.is_empty())
+}
