@@ -16,10 +16,11 @@ import ./scene/scene { Scene }
 import ./street { Street }
 
 // A Job keeps its pile private, and these stop the page from getting round that, by building the
-// nest again or by trying a move on a copy of the job.
+// nest again, by trying a move on a copy of the job, or by replaying a save that it has made up.
 claim never uses build except [Round.new]
 claim never uses Job.lift except [play.choose, Save.replayed]
 claim never uses Job.pull except [play.choose, Save.replayed]
+claim never uses Save.replayed except [play.saved_round]
 
 // Advice comes only from the call that gives up the feather for no hints.
 claim never uses advise except [play.ask_for_hint]
