@@ -18,6 +18,7 @@ html, body, .page { background: #f1e7d3 }
 h1, h2, h3 { margin: 0; font-family: var(--font-heading); font-weight: 700 }
 h1 { font-size: 1.8rem }
 h2 { font-size: 1.35rem }
+.confirm h2 { margin-bottom: 1rem }
 
 .page { max-width: 86rem; margin: 0 auto; padding: 0.8rem 1.5rem 1.5rem; color: var(--ink) }
 .page > header { display: flex; flex-wrap: wrap; align-items: center; justify-content: space-between; gap: 0.5rem 1rem; margin-bottom: 0.8rem }
