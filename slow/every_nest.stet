@@ -1,10 +1,11 @@
 // Tries every nest that a link can name. It takes about ten minutes on four cores, so the gate
-// doesn't run it. Run it after any change to the builder, the clues or the sweep:
+// doesn't run it. Run it after any change to the builder, the clues, the sweep or the help's rule:
 //
 //     stet build slow/every_nest.stet -o tmp/every_nest && tmp/every_nest
 import parallel
 import /site/src/rules/advice { advise }
 import /site/src/rules/builder { build }
+import /site/src/rules/reader { help_always_clears }
 import /site/src/rules/reasoner { never_has_to_guess }
 import /site/src/rules/roofs { Roof }
 import /site/src/rules/round { Round, Seed, seed_count }
@@ -12,6 +13,7 @@ import /site/src/rules/round { Round, Seed, seed_count }
 fn is_fair(roof: Roof, seed: Seed) -> Bool {
   puzzle = build(roof, seed)
   never_has_to_guess(puzzle.nest, puzzle.ribbons, roof.lifts)
+    and help_always_clears(puzzle.nest, puzzle.ribbons, roof.lifts)
 }
 
 fn sweep_clears(roof: Roof, seed: Seed) -> Bool {
