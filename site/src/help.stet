@@ -25,8 +25,17 @@ pub view Help(on.close) {
       "Lift the sticks with ribbons first. After that, lift a stick only if it could still be either above or below some other one. Your lifts will then be enough."
     </p>
     <p>
-      "They may not show every crossing, but you only need a safe order. A stick that stayed down can't be resting on one that came up, so start with those that were carried up most often."
+      "They may not show every crossing, but you only need a safe order. A stick that stayed down can't be resting on one that came up, and nor can the one on the hook."
     </p>
+    <ul>
+      <li>
+        "Count the lifts that carried each stick, leaving out its own, and take the sticks from most to fewest."
+      </li>
+      <li>"In a tie, a stick that you hooked goes before one that you didn't."</li>
+      <li>
+        "If the readings together still add up in more than one way, take only a stick that's safe whichever way is right, even if it's out of turn. It's safe if no stick that's left could be resting on it."
+      </li>
+    </ul>
     <footer><button class="primary" on.click={on.close()}>"Back to the roof"</button></footer>
   </dialog.Dialog>
 }

@@ -2,21 +2,41 @@ import test_tabs { BrowserTab, css, open_tab }
 
 with test_tabs
 
-fn read_help(tab: BrowserTab) -> Text {
+// rules/reader.stet plays by these words, so change it along with them.
+test "the help gives the whole rule for taking the sticks" {
+  tab = open_tab("/")
   tab.click("How to play")
-  words = tab.texts(css(".help")).join("")
-  tab.click("Back to the roof")
-  words
+  expect tab.texts(css(".help ul li")) == [
+    "Count the lifts that carried each stick, leaving out its own, and take the sticks from most to fewest.",
+    "In a tie, a stick that you hooked goes before one that you didn't.",
+    "If the readings together still add up in more than one way, take only a stick that's safe whichever way is right, even if it's out of turn. It's safe if no stick that's left could be resting on it.",
+  ]
 }
 
-// Mill 0 has Cedar on Dogwood on Birch on Alder and Elm.
-test "the help says which of two sticks to take when they were carried equally often" {
-  tab = open_tab("/?roof=mill&nest=0")
-  words = read_help(tab)
-  for step in ["Lift Alder", "Lift Dogwood", "Dismantle the nest", "Take Cedar", "Take Birch"] {
-    tab.click(step)
-  }
+fn dismantle(tab: BrowserTab, order: [Str]) {
+  tab.click("Dismantle the nest")
+  for stick in order { tab.click("Take {stick}") }
+}
 
-  expect tab.is_visible("Birch was still holding up Dogwood.")
-  expect words.contains("In a tie, a stick that you hooked goes before one that you didn't.")
+// Birch and Dogwood were each carried once.
+test "in a tie, taking the hooked stick first clears the nest, and taking the other spills it" {
+  tab = open_tab("/?roof=mill&nest=0")
+  for step in ["Lift Alder", "Lift Dogwood"] { tab.click(step) }
+  expect tab.texts(css(".token")) == ["A 1", "B 4", "C 6", "D 10", "E 11"]
+  expect tab.texts(css(".reading h3")) == ["Alder read 21", "Dogwood read 16"]
+  if each(true, false) {
+    dismantle(tab, ["Cedar", "Dogwood", "Birch", "Alder", "Elm"])
+    expect tab.is_visible("You moved 5 sticks with 2 lifts.")
+  } else {
+    dismantle(tab, ["Cedar", "Birch"])
+    expect tab.is_visible("Birch was still holding up Dogwood.")
+  }
+}
+
+test "when a reading adds up in two ways, an order that's safe in both clears the nest" {
+  tab = open_tab("/?roof=inn&nest=193")
+  for step in ["Lift Birch", "Lift Dogwood", "Lift Cedar"] { tab.click(step) }
+  expect tab.texts(css(".reading h3")) == ["Birch read 51", "Dogwood read 30", "Cedar read 66"]
+  dismantle(tab, ["Elm", "Alder", "Dogwood", "Gorse", "Fir", "Birch", "Cedar"])
+  expect tab.is_visible("You moved 7 sticks with 3 lifts.")
 }

@@ -16,12 +16,15 @@ pub fn Reader.of(nest: Nest, lifted: [Stick]) -> Reader {
 }
 
 // The higher this is, the sooner the stick is taken.
-fn Reader.rank(self, stick: Stick) -> Int {
-  @marks.count(((hooked, load)) => hooked != stick and load.has(stick))
+fn Reader.rank(self, stick: Stick) -> (Int, Bool) {
+  times_carried = @marks.count(((hooked, load)) => hooked != stick and load.has(stick))
+  (times_carried, @marks.any(((hooked, _)) => hooked == stick))
 }
 
 // Whether the help forbids taking `stick` while `other` is still in the nest.
-fn Reader.waits_for(self, stick: Stick, other: Stick) -> Bool { @rank(other) > @rank(stick) }
+fn Reader.waits_for(self, stick: Stick, other: Stick) -> Bool {
+  if @known.stories.size > 1 { @known.allows(other, stick) } else { @rank(other) > @rank(stick) }
+}
 
 // Each stick that the help allows next.
 pub fn Reader.choices(self, left: [Stick]) -> List<Stick> {

@@ -10,3 +10,33 @@ test "with the lifts that the help asks for, every order that it allows clears t
   Puzzle { nest, ribbons } = build(roof, seed)
   expect help_always_clears(nest, ribbons, roof.lifts)
 }
+
+const alder = 0
+const birch = 1
+const cedar = 2
+const dogwood = 3
+const elm = 4
+const fir = 5
+const gorse = 6
+
+test "in Mill 0 the help allows just one order" {
+  reader = Reader.of(build(:mill, 0).nest, [alder, dogwood])
+  order: List<Stick> = [cedar, dogwood, birch, alder, elm]
+  for at, stick in order { expect reader.choices(order[at..]) == [stick] }
+}
+
+test "in Inn 193 the help forbids an order that only one of the two ways allows" {
+  nest = build(:inn, 193).nest
+  reader = Reader.of(nest, [birch, dogwood, cedar])
+  expect reader.known.stories.map(story => story[2].1).sorted()
+    == [[alder, cedar, dogwood, elm, fir], [cedar, fir, gorse]]
+
+  // With the wrong way marked, the count can't tell that Dogwood has to go before Cedar.
+  wrong = reader.known.stories.first_where(it => it != reader.marks) else panic("there are two")
+  misled = Reader { ..reader, marks: wrong }
+  expect misled.rank(cedar) == misled.rank(dogwood) and nest.pile.rests_on(dogwood, cedar)
+  expect misled.choices([birch, cedar, dogwood]) == [birch, dogwood]
+
+  order: List<Stick> = [elm, alder, dogwood, gorse, fir, birch, cedar]
+  for at, stick in order { expect reader.choices(order[at..]).has(stick) }
+}
