@@ -73,3 +73,13 @@ test "a link to another nest doesn't throw away the one that's being played" {
   open_tab("/?roof=mill&nest=5").close()
   expect open_tab("/").texts(css(".tally")) == ["112 to find"]
 }
+
+// Forge 5 has Birch (6) and Cedar (9) on Alder (2), and Dogwood (16) on Cedar.
+test "a reload leaves the scale away" {
+  tab = open_tab("/?roof=forge&nest=5")
+  for step in ["Lift Cedar", "Dismantle the nest"] { tab.click(step) }
+  tab.reload()
+  expect tab.is_visible("4 sticks to go") and open_tab("/").is_visible("4 sticks to go")
+  tab.click("Take Dogwood")
+  expect tab.is_visible("3 sticks to go")
+}
