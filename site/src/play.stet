@@ -22,7 +22,6 @@ pub type Phase = weighing | dismantling | cleared | spilled
 live saved = storage.slot("round", Save { roof: :bakery, seed: 15 })
 
 pub var round = saved_round()
-var is_scale_away = false
 pub var history = undo.History<Pile>.new()
 
 // The reading that's on the dial.
@@ -39,7 +38,7 @@ pub live phase: Phase = if @job.spilled_by is not none {
   :spilled
 } else if @job.is_cleared() {
   :cleared
-} else if @is_scale_away or not @job.is_untouched() {
+} else if @round.is_scale_away or not @job.is_untouched() {
   :dismantling
 } else {
   :weighing
@@ -86,7 +85,6 @@ fn move_to(roof: Roof, seed: Seed) {
 fn begin(roof: Roof, seed: Seed) {
   @round = Round(roof, seed)
   @history.clear()
-  @is_scale_away = false
   @hooked = none
   @remark = ""
 }
@@ -126,7 +124,7 @@ fn pull(stick: Stick) {
 }
 
 pub fn set_scale_away(is_away: Bool) {
-  @is_scale_away = is_away
+  @round.is_scale_away = is_away
   @hooked = none
   @remark = ""
 }

@@ -83,3 +83,34 @@ test "a reload leaves the scale away" {
   tab.click("Take Dogwood")
   expect tab.is_visible("3 sticks to go")
 }
+
+test "a reload leaves the scale out once it's back, whether by the button or by a hint" {
+  tab = open_tab("/?roof=forge&nest=5")
+  for step in ["Lift Cedar", "Dismantle the nest"] { tab.click(step) }
+  tab.reload()
+  tab.click(each("Back to the scale", "Hint"))
+  tab.reload()
+  expect tab.is_visible("1 lift left")
+  tab.click("Lift Dogwood")
+  expect tab.texts(css(".total")) == ["16"]
+}
+
+test "a new nest begins with the scale out" {
+  tab = open_tab("/")
+  for step in ["Dismantle the nest", "Forge"] { tab.click(step) }
+  expect tab.is_visible("2 lifts left")
+}
+
+test "a save that says nothing of the scale opens with it out" {
+  tab = open_blank_tab()
+  tab.store(
+    :local,
+    "round",
+    `{"roof":"forge","seed":5,"lifted":[2],"pulled":[],"drawn":[{"upper":3,"lower":2}],"had_hint":false}`,
+  )
+  tab.visit("/")
+  expect tab.texts(css(".token")) == ["A 2", "B 6", "C 9", "D 16"]
+  expect tab.is_visible("1 lift left") and tab.count(css(".rig:not(.away)")) == 1
+  expect tab.texts(css(".reading h3")) == ["Cedar read 25"]
+  expect tab.attribute(css(".sketchpad"), "aria-description") == "Dogwood rests on Cedar"
+}

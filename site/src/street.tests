@@ -91,9 +91,10 @@ test "however a nest is left, any work on it is kept until the player agrees to 
 
 test "a nest that's untouched or over is left with no question" {
   tab = open_tab("/")
-  match each(0..3) {
+  match each(0..4) {
     0 => tab.click("Hint")
-    1 => clear_first_nest(tab, ["Lift Birch"])
+    1 => tab.click("Dismantle the nest")
+    2 => clear_first_nest(tab, ["Lift Birch"])
     else => for step in ["Lift Birch", "Dismantle the nest", "Take Cedar"] { tab.click(step) }
   }
 

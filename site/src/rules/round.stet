@@ -17,6 +17,7 @@ pub data Round {
   job: Job,
   drawing: Pile = Pile(),
   had_hint: Bool = false,
+  is_scale_away: Bool = false,
 }
 
 pub fn Round.new(roof: Roof, seed: Seed) -> Round {
@@ -25,7 +26,7 @@ pub fn Round.new(roof: Roof, seed: Seed) -> Round {
   claim build(roof, seed) == Puzzle { nest: result.job.hidden(), ribbons: result.ribbons }
   claim result.job.weights().size == roof.sticks and result.job.lifts_allowed == roof.lifts
   claim result.job.readings.is_empty() and result.job.is_untouched()
-  claim result.drawing.crossings.is_empty() and not result.had_hint
+  claim result.drawing.crossings.is_empty() and not result.had_hint and not result.is_scale_away
 
   // You never have to guess.
   claim result.ribbons.size <= result.job.lifts_allowed

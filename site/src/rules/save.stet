@@ -14,6 +14,7 @@ pub data Save {
   pulled: List<Stick> = [],
   drawn: List<Crossing> = [],
   had_hint: Bool = false,
+  is_scale_away: Bool = false,
 }
 
 pub Save is Json
@@ -26,11 +27,13 @@ pub fn Save.of(round: Round) -> Save {
     pulled: round.job.pulled(),
     drawn: round.drawing.crossings,
     had_hint: round.had_hint,
+    is_scale_away: round.is_scale_away,
   }
 }
 
 pub fn Save.replayed(self) -> Round {
-  // A round comes back just as it was saved, so a reload gives back no lift, spill or hint.
+  // A round comes back just as it was saved, so a reload gives back no lift, spill or hint, and
+  // doesn't move the scale.
   claim every played: Round {
     if Save.of(played) returns save {
       if save == self and is_on_its_own_nest(played) { result == played }
@@ -45,6 +48,7 @@ pub fn Save.replayed(self) -> Round {
   round.job.pull_in_order(@pulled)
   round.drawing = redrawn(@drawn, @roof.sticks)
   round.had_hint = @had_hint
+  round.is_scale_away = @is_scale_away
   round
 }
 
