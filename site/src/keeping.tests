@@ -59,3 +59,44 @@ test "whatever was done before, a reload changes nothing in the round" (steps: S
   for either in [tab, lone] { finish(either) }
   expect round_in(tab) == round_in(lone) and is_over(tab)
 }
+
+test "a nest that's begun in one tab shows in another, and is played on from either" {
+  first = open_tab("/")
+  second = open_tab("/?roof=castle&nest=5")
+  second.click("Lift Alder")
+  expect first.texts(css("[aria-current=true]")) == ["Castle"] and first.is_visible("4 lifts left")
+  expect first.texts(css(".reading h3")) == ["Alder read 157"]
+
+  first.click("Lift Fir")
+  both = round_in(first)
+  expect first.is_visible("3 lifts left") and round_in(second) == both
+  expect first.texts(css(".reading h3")) == ["Alder read 157", "Fir read 108"]
+  for tab in [first, second] {
+    tab.reload()
+    tab.click("Bakery")
+    expect tab.is_visible("Leave this nest?")
+    tab.click("Stay")
+    expect round_in(first) == both and round_in(second) == both
+  }
+}
+
+test "a spill in one tab is a spill in another" {
+  (first, second) = (open_tab("/"), open_tab("/"))
+  for step in ["Lift Birch", "Dismantle the nest", "Take Cedar"] { first.click(step) }
+  for tab in [first, second] {
+    expect tab.is_visible("The nest spilled") and tab.count(css(".stick[aria-disabled=true]")) == 3
+    tab.press_in("Take Alder", "enter")
+    expect tab.count(css(".stick.taken")) == 0 and tab.count(css("nav .won")) == 0
+  }
+}
+
+test "a hint in one tab gives up the feather in another" {
+  (first, second) = (open_tab("/"), open_tab("/"))
+  first.click("Hint")
+  for step in ["Lift Birch", "Alder on Birch", "Dismantle the nest"] { second.click(step) }
+  for stick in ["Alder", "Birch", "Cedar"] { second.click("Take {stick}") }
+  for tab in [first, second] {
+    expect tab.texts(css(".awards li")) == ["Nest moved", "Drawing adds up", "No hints (missed)"]
+    expect tab.count(css("nav .won")) == 2
+  }
+}
