@@ -1,5 +1,4 @@
-// The browser keeps the round. These tests make the same moves in two browsers, one of which has a
-// lone tab that's never reloaded, and the other has to show just the round that that tab does.
+// The browser has one round, which every tab shows, and which outlasts a reload.
 import test_tabs { BrowserTab, css, open_tab }
 import ./woods { name }
 
@@ -10,6 +9,7 @@ type FewSticks = Int where 0 <= it < 4
 type Move = choose(FewSticks) | switch_scale | draw(FewSticks, FewSticks) | clear | hint
 
 const forge = "/?roof=forge&nest=5"
+const other_forge = "/?roof=forge&nest=6"
 
 // All that the page shows of the round, including whether each stick would be lifted or taken.
 fn round_in(tab: BrowserTab) -> List<Text> {
@@ -35,29 +35,78 @@ fn make(tab: BrowserTab, move: Move) {
   }
 }
 
-// Takes the sticks that are left in a safe order, so that the feathers show any hint.
+// Ends the round. This order is safe in Forge 5, so the feathers then show any hint.
 fn finish(tab: BrowserTab) {
   click_if_there(tab, "Dismantle the nest")
   for stick in [3, 1, 2, 0] { make(tab, :choose(stick)) }
 }
 
-type Step = move(Move) | reload
-type Steps = List<Step> where it.size <= 16
+// The remark, the dial and Undo, which belong to one tab.
+fn own_part(tab: BrowserTab) -> (List<Text>, List<Text>, Bool) {
+  (tab.texts(css(".remark")), tab.texts(css(".total")), not is_over(tab) and tab.is_enabled("Undo"))
+}
 
-test "whatever was done before, a reload changes nothing in the round" (steps: Steps) {
+type Step = move(Move) | undo | reload | reopen | follow_link(agrees: Bool)
+type Steps = List<(Bool, Step)> where it.size <= 12
+
+// The same moves are made in another browser, by a lone tab that's loaded only to change nests.
+test "two tabs and their reloads play just the round that one tab would" (steps: Steps) {
   set_time_limit(120s)
-  (tab, lone) = (open_tab(forge), open_tab(forge, browser: "lone"))
-  for step in steps + [Step.reload] {
+  lone = open_tab(forge, browser: "lone")
+  var tabs = [open_tab(forge), open_tab("/")], link = other_forge
+  for (is_second, step) in steps + [(false, Step.reload)] {
+    at = if is_second { 1 } else { 0 }
+    (tab, other) = (copy tabs[at], copy tabs[1 - at])
+    (kept, others_part) = (tab.stored(:local, "round"), own_part(other))
     match step {
       :move(move) => for either in [tab, lone] { make(either, move) }
+      :undo => if own_part(tab).2 {
+        for either in [tab, lone] { either.click("Undo") }
+      }
       :reload => tab.reload()
+      :reopen => {
+        tab.close()
+        tabs[at] = open_tab("/")
+      }
+      :follow_link(agrees) => {
+        has_work = not is_over(lone) and lone.count(css(".reading, .line, .stick.taken")) > 0
+        tab.visit(link)
+        expect tab.is_visible("Leave this nest?") == has_work
+        if has_work {
+          tab.click(if agrees { "Leave" } else { "Stay" })
+        }
+
+        if agrees or not has_work {
+          lone.visit(link)
+          click_if_there(lone, "Leave")
+          link = if link == forge { other_forge } else { forge }
+        }
+      }
     }
 
-    expect round_in(tab) == round_in(lone)
+    shown = round_in(lone)
+    expect round_in(tabs[0]) == shown and round_in(tabs[1]) == shown
+    is_changed = other.stored(:local, "round") != kept
+    expect own_part(other) == if is_changed { ([], ["0"], false) } else { others_part }
+    if step is :reload | :reopen { expect not is_changed }
   }
 
-  for either in [tab, lone] { finish(either) }
-  expect round_in(tab) == round_in(lone) and is_over(tab)
+  for either in [tabs[0], lone] { finish(either) }
+  expect round_in(tabs[1]) == round_in(lone) and is_over(lone)
+}
+
+// A tab that's frozen isn't told of a save, and nor is one that moves a moment after it.
+test "a tab that has missed a change catches up, and makes no move on what it was showing" {
+  missed = each(Move.choose(2), :hint, :switch_scale, :draw(1, 0))
+  move = each(Move.choose(0), :hint, :switch_scale, :draw(0, 1), :clear)
+  (tab, elsewhere) = (open_tab(forge), open_tab(forge, browser: "elsewhere"))
+  for either in [tab, elsewhere] { make(either, :draw(3, 2)) }
+  make(elsewhere, missed)
+  newest = elsewhere.stored(:local, "round")
+  tab.store(:local, "round", newest, is_heard: false)
+  make(tab, move)
+  expect round_in(tab) == round_in(elsewhere) and tab.stored(:local, "round") == newest
+  expect own_part(tab) == ([], ["0"], false)
 }
 
 test "a nest that's begun in one tab shows in another, and is played on from either" {

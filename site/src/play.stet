@@ -50,6 +50,9 @@ tested claim @drawing.crossings.all(c => max(c.upper, c.lower) < @weights.size)
 // The dial only shows a reading that a lift was spent on.
 tested claim if @hooked is some(reading) { @job.readings.has(reading) }
 
+// A tab that can save shows the browser's round. Only a save that was edited needs to be replayed.
+tested claim @saved.has_failed or @saved.value == Save.of(@round) or saved_round() == @round
+
 fn saved_round() -> Round { @saved.value.replayed() }
 
 task follow_link {
