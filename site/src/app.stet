@@ -7,6 +7,7 @@ import ./controls { Controls }
 import ./help { Help }
 import ./notebook/notebook { Notebook }
 import ./play
+import ./progress
 import ./rules/advice { advise }
 import ./rules/builder { build }
 import ./rules/job { Job }
@@ -23,7 +24,7 @@ claim never uses Job.pull except [play.choose, Save.replayed]
 claim never uses Save.replayed except [play.saved_round]
 
 // Advice comes only from the call that gives up the feather for no hints.
-claim never uses advise except [play.ask_for_hint]
+claim never uses advise except [play.give_hint]
 
 // A nest with work on it is only replaced if the player has agreed to that.
 claim never uses Round.new except [play.begin, Save.replayed]
@@ -31,6 +32,10 @@ claim never uses Round.new except [play.begin, Save.replayed]
 claim before play.begin(_, _) {
   Round.has_work_to_lose returned false or dialog.confirm returned true
 }
+
+// The round is saved only by a move, which first looks for another tab's.
+claim never uses Storage.set except [play.keep_round, progress.record]
+claim never uses play.keep_round except [play.make_move]
 
 type Command = undo | help
 

@@ -149,3 +149,133 @@ test "a hint in one tab gives up the feather in another" {
     expect tab.count(css("nav .won")) == 2
   }
 }
+
+fn drawing_in(tab: BrowserTab) -> Text? { tab.attribute(css(".sketchpad"), "aria-description") }
+
+test "a tab keeps its remark, dial and Undo until another tab changes the round" {
+  (first, second) = (open_tab(forge), open_tab(forge))
+  for step in ["Lift Cedar", "Dogwood on Cedar"] { first.click(step) }
+  remark = "The scale reads 25 oz. Cedar weighs 9, so 16 oz came up with it."
+  expect own_part(first) == ([remark], ["25"], true) and own_part(second) == ([], ["0"], false)
+
+  // Neither weighing a stick again nor a save that's spelled another way changes the round.
+  second.click("Lift Cedar")
+  first.store(:local, "round", (first.stored(:local, "round") else "") + " ")
+  expect own_part(first) == ([remark], ["25"], true)
+
+  make(second, :draw(1, 0))
+  for tab in [first, second] {
+    expect drawing_in(tab) == "Dogwood rests on Cedar. Birch rests on Alder"
+  }
+
+  expect own_part(first) == ([], ["0"], false)
+  first.press("ctrl+z")
+  second.click("Undo")
+  for tab in [first, second] {
+    expect drawing_in(tab) == "Dogwood rests on Cedar" and tab.is_disabled("Undo")
+  }
+}
+
+test "opening, reloading and closing a tab save nothing" {
+  tab = open_tab("/")
+  tab.reload()
+  open_tab("/").close()
+  expect tab.stored(:local, "round") is none
+}
+
+test "two tabs that move in the same instant end up with the same round" {
+  (first, second) = (open_tab(forge), open_tab(forge))
+  elsewhere = open_tab(forge, browser: "elsewhere")
+  elsewhere.click("Lift Alder")
+  first.click("Lift Cedar")
+
+  // This is the save of a tab that hadn't yet seen Cedar's lift.
+  later = elsewhere.stored(:local, "round")
+  second.store(:local, "round", later)
+  for tab in [first, second] {
+    expect tab.texts(css(".reading h3")) == ["Alder read 33"]
+      and tab.stored(:local, "round") == later
+  }
+}
+
+test "a tab asks before it leaves work that it hadn't heard of" {
+  (tab, elsewhere) = (open_tab("/"), open_tab(forge, browser: "elsewhere"))
+  elsewhere.click("Lift Cedar")
+  tab.store(:local, "round", elsewhere.stored(:local, "round"), is_heard: false)
+  for step in ["Inn", "Stay"] { tab.click(step) }
+  expect round_in(tab) == round_in(elsewhere)
+}
+
+// The first tab is left asking whether to leave the first nest for Forge 5.
+fn tabs_with_a_question() -> (BrowserTab, BrowserTab) {
+  (first, second) = (open_tab("/"), open_tab("/"))
+  second.click("Lift Birch")
+  first.visit(forge)
+  (first, second)
+}
+
+test "agreeing to leave a nest covers what another tab has since done to it" {
+  (first, second) = tabs_with_a_question()
+  second.click("Alder on Birch")
+  first.click("Leave")
+  expect second.texts(css(".token")) == ["A 2", "B 6", "C 9", "D 16"]
+}
+
+test "agreeing to leave one nest doesn't give up another that a second tab has since begun" {
+  (first, second) = tabs_with_a_question()
+  for step in ["Castle", "Leave", "Lift Alder"] { second.click(step) }
+  first.click("Leave")
+  expect first.is_visible("Leave this nest?") and second.is_visible("4 lifts left")
+  answer = each("Stay", "Leave")
+  first.click(answer)
+  expect second.is_visible(if answer == "Stay" { "4 lifts left" } else { "2 lifts left" })
+  expect round_in(first) == round_in(second)
+}
+
+test "a link doesn't begin its nest again if a second tab got there first" {
+  (first, second) = tabs_with_a_question()
+  second.visit(forge)
+  for step in ["Leave", each("Hint", "Lift Cedar")] { second.click(step) }
+  kept = second.stored(:local, "round")
+  first.click("Leave")
+  expect not first.is_visible("Leave this nest?") and first.stored(:local, "round") == kept
+}
+
+test "where the browser can't save, each tab plays on by itself" {
+  (first, second) = (open_tab(forge), open_tab(forge))
+  first.set_storage_full(true)
+  for step in ["Lift Cedar", "Dogwood on Cedar"] { first.click(step) }
+  for step in ["Hint", "Castle", "Lift Alder"] { second.click(step) }
+  expect first.texts(css(".total")) == ["25"] and first.is_enabled("Undo")
+  finish(first)
+  expect first.texts(css(".awards .won")) == ["Nest moved", "Drawing adds up", "No hints"]
+  expect second.is_visible("4 lifts left")
+}
+
+test "once the browser can save again, a tab's next move saves all that it has done" {
+  (first, second) = (open_tab(forge), open_tab(forge))
+  first.set_storage_full(true)
+  first.click("Lift Cedar")
+  first.set_storage_full(false)
+
+  // The player may have made room by clearing the site's data.
+  if each(true, false) { first.store(:local, "round", none) }
+  first.click("Dogwood on Cedar")
+  second.click("Lift Alder")
+  expect first.texts(css(".reading h3")) == ["Cedar read 25", "Alder read 33"]
+  expect round_in(first) == round_in(second)
+}
+
+test "a tab that couldn't save and one that has since saved both keep their work" {
+  (first, second) = (open_tab(forge), open_tab(forge))
+  first.set_storage_full(true)
+  first.click("Lift Cedar")
+  first.set_storage_full(false)
+  for step in ["Castle", "Lift Alder"] { second.click(step) }
+  for step in ["Dogwood on Cedar", "Lift Alder"] { first.click(step) }
+  expect first.texts(css(".reading h3")) == ["Cedar read 25", "Alder read 33"]
+  expect first.is_visible("Your changes couldn't be saved on this device.")
+  expect second.is_visible("4 lifts left")
+  first.reload()
+  expect round_in(first) == round_in(second) and second.is_visible("4 lifts left")
+}

@@ -18,8 +18,15 @@ import ./woods { name }
 
 pub type Phase = weighing | dismantling | cleared | spilled
 
+const save_key = "round"
+
 // Everyone begins with the same nest.
-live saved = storage.slot("round", Save { roof: :bakery, seed: 15 })
+const first_save = Save { roof: :bakery, seed: 15 }
+
+live saved = storage.slot(save_key, first_save, on.outside_change: take_up_saved_round())
+
+// What the browser was holding when this tab last tried to save.
+var last_stored: Text? = none
 
 pub var round = saved_round()
 pub var history = undo.History<Pile>.new()
@@ -57,20 +64,50 @@ fn saved_round() -> Round { @saved.value.replayed() }
 
 task follow_link {
   (roof, seed) = linked_nest() else return
-  if (roof, seed) != (@round.roof, @round.seed) { await move_to(roof, seed) }
+  if not is_at(roof, seed) { await move_to(roof, seed) }
 
   // If the link stayed in the address, a reload would go back to its nest from a later one.
   router.replace("/")
 }
 
-task keep_round {
-  restart on @round
+// This never saves, so tabs that have moved at once both settle on the later save.
+fn take_up_saved_round() {
+  newest = saved_round()
+  if newest != @round { show(newest) }
+}
 
+fn show(take next: Round) {
+  @round = next
+  @history.clear()
+  @hooked = none
+  @remark = ""
+}
+
+// Every change to the round goes through here. A tab can miss another's save, as when it's frozen.
+// Then it only catches up, since the same click could now take a stick that it was meant to lift.
+fn make_move(move: fn()) {
+  shown = Save.of(@round)
+  @saved.read_again()
+  if Save.of(@round) != shown { return }
+  move()
+  if Save.of(@round) != shown { keep_round() }
+}
+
+// After a failed save, the slot hears no other tab. If one has saved since, their rounds have
+// parted, and this tab's mustn't replace that one.
+fn keep_round() {
+  stored = Storage.get(:local, save_key)
+  if @saved.has_failed and stored is not none and stored != @last_stored { return }
+  @last_stored = stored
   @saved.set(Save.of(@round))
 }
 
+fn is_at(roof: Roof, seed: Seed) -> Bool { @round.roof == roof and @round.seed == seed }
+
 fn move_to(roof: Roof, seed: Seed) {
-  if @round.has_work_to_lose() {
+  @saved.read_again()
+  while @round.has_work_to_lose() {
+    (asked_roof, asked_seed) = (@round.roof, @round.seed)
     detail = "Your readings and your drawing will be lost."
     if not await dialog.confirm(
       "Leave this nest?",
@@ -80,16 +117,20 @@ fn move_to(roof: Roof, seed: Seed) {
     ) {
       return
     }
+
+    // Another tab may have changed nests meanwhile, and the answer was only about the old one.
+    @saved.read_again()
+    if is_at(asked_roof, asked_seed) { break }
+    if is_at(roof, seed) { return }
   }
 
   begin(roof, seed)
 }
 
 fn begin(roof: Roof, seed: Seed) {
-  @round = Round(roof, seed)
-  @history.clear()
-  @hooked = none
-  @remark = ""
+  // Building a nest takes time, in which another tab could move.
+  next = Round(roof, seed)
+  make_move(() => show(next))
 }
 
 pub action climb(roof: Roof) {
@@ -99,11 +140,11 @@ pub action climb(roof: Roof) {
 }
 
 pub fn choose(stick: Stick) {
-  match @phase {
+  make_move(() => match @phase {
     :weighing => lift(stick)
     :dismantling => pull(stick)
     :cleared | :spilled => return
-  }
+  })
 }
 
 // A stick that has been lifted already goes back on the scale for free.
@@ -126,7 +167,9 @@ fn pull(stick: Stick) {
   @remark = if @job.is_over() { "" } else { "{name(stick)} came away cleanly." }
 }
 
-pub fn set_scale_away(is_away: Bool) {
+pub fn set_scale_away(is_away: Bool) { make_move(() => move_scale(is_away)) }
+
+fn move_scale(is_away: Bool) {
   @round.is_scale_away = is_away
   @hooked = none
   @remark = ""
@@ -134,21 +177,25 @@ pub fn set_scale_away(is_away: Bool) {
 
 // Once the round is over, the drawing stays as it was.
 pub fn redraw(next: Pile) {
-  if not @job.is_over() { @history.change(edit @round.drawing, it => it = copy next) }
+  if not @job.is_over() {
+    make_move(() => @history.change(edit @round.drawing, it => it = copy next))
+  }
 }
 
 pub fn undo_drawing() {
-  if not @job.is_over() { @history.undo(edit @round.drawing) }
+  if not @job.is_over() { make_move(() => @history.undo(edit @round.drawing)) }
 }
 
+pub fn ask_for_hint() { make_move(() => give_hint()) }
+
 // Choosing a stick lifts it or takes it by where the scale is, so a hint has to allow for that.
-pub fn ask_for_hint() {
+fn give_hint() {
   @round.had_hint = true
   advice = advise(@round, @phase == :weighing)
   hint = sweep.hint(advice)
   match advice {
     :lift_ribbon(_) | :lift_in_doubt(_, _) if @phase == :dismantling => {
-      set_scale_away(false)
+      move_scale(false)
       @remark = "The scale is back. {hint}"
     }
     :pull(_, _) if @phase == :weighing => @remark = "{hint} Press \"Dismantle the nest\" first."

@@ -114,3 +114,17 @@ test "a save that says nothing of the scale opens with it out" {
   expect tab.texts(css(".reading h3")) == ["Cedar read 25"]
   expect tab.attribute(css(".sketchpad"), "aria-description") == "Dogwood rests on Cedar"
 }
+
+test "an edited save gives no extra lift, and is left as it is until the next move" {
+  (first, second) = (open_tab("/"), open_tab("/"))
+  edited = `{"roof":"forge","seed":5,"lifted":[2,2,0,1]}`
+  first.store(:local, "round", edited)
+  second.reload()
+  for tab in [first, second] {
+    expect tab.texts(css(".reading h3")) == ["Cedar read 25", "Alder read 33"]
+  }
+
+  expect first.stored(:local, "round") == edited
+  first.click("Dismantle the nest")
+  expect second.is_visible("4 sticks to go")
+}

@@ -21,11 +21,12 @@ test "each feather has to be earned" {
   }
 }
 
-test "a roof keeps its best result, even from two tabs at once" {
+test "a roof keeps its best result, whichever tab earned it" {
   (first, second) = (open_tab("/"), open_tab("/"))
-  second.click("Hint")
   clear_first_nest(first, ["Lift Birch", "Alder on Birch"])
-  clear_first_nest(second, [])
+  first.click("Forge")
+  first.visit("/?roof=bakery&nest=15")
+  clear_first_nest(second, ["Hint"])
   second.reload()
   expect second.count(css(".awards .won")) == 1 and second.count(css("nav .won")) == 3
 }
