@@ -25,7 +25,7 @@ pub proof fn the_real_load_fits(drawing: Pile, real: Pile, lower: Stick) {
   }
 }
 
-proof fn crossings_make_the_loads(pile: Pile, other: Pile) {
+pub proof fn crossings_make_the_loads(pile: Pile, other: Pile) {
   require other.allows(pile.crossings)
   claim pile.is_part_of(other)
 
