@@ -1,6 +1,6 @@
 // What the chimney sweep would do next. He knows only what the player does.
 import ./clues { Clue, are_enough, are_true_of, deduce, safe_stick }
-import ./doubts { is_possible, real_rival }
+import ./doubts { are_clues_to, is_possible, real_rival }
 import ./job { Job }
 import ./round { Round }
 import ./sticks { Bundle, Stick }
@@ -67,6 +67,7 @@ pub spec fn is_sound_reason(job: Job, stick: Stick, lifts: [Stick]) -> Bool {
 pub fn clues_of(job: Job) -> List<Clue> {
   claim are_true_of(result, job.hidden().pile)
   claim every clue in result { job.is_lifted(clue.stick) }
+  claim are_clues_to(result, job.weights(), job.readings)
 
   deduce(job.weights(), job.readings)
 }

@@ -1,0 +1,91 @@
+// Checks the player's reasoning about a stick. It knows only what the player does.
+import ./advice { clues_of }
+import ./doubts { can_imagine, gives, is_possible }
+import ./job { Job }
+import ./nest { Reading }
+import ./round { Round }
+import ./sticks { Stick }
+
+// All but the last have the rivals that are at fault.
+pub type Verdict =
+  | blocked(rivals: List<Stick>)
+  | unsure(rivals: List<Stick>)
+  | check_sums(rivals: List<Stick>)
+  | safe
+
+pub spec fn Verdict.named(self) -> List<Stick> {
+  match self {
+    :blocked(rivals) | :unsure(rivals) | :check_sums(rivals) => rivals
+    :safe => []
+  }
+}
+
+// The verdict on taking `stick` once the `earlier` ones have gone.
+pub fn verdict(round: Round, stick: Stick, earlier: [Stick]) -> Verdict {
+  spec job = round.job
+
+  // It's the first that fits, and it names every rival at fault and nothing else.
+  claim (result is :safe) == result.named().is_empty()
+  claim every other: Stick {
+    if is_rival(job, other, stick, earlier) {
+      is_named = result.named().has(other)
+      is_drawn_on = round.drawing.rests_on(other, stick)
+      is_cleared = is_ruled_out(round, other, stick)
+      match result {
+        :blocked(_) => is_named == is_drawn_on
+        :unsure(_) => not is_drawn_on and is_named == not is_cleared
+        :check_sums(_) | :safe => not is_drawn_on
+          and is_cleared
+          and is_named == is_possible(job.weights(), job.readings, other, stick)
+      }
+    } else {
+      not result.named().has(other)
+    }
+  }
+
+  // Whatever is drawn, nothing but the earlier sticks really rests on a Safe one.
+  claim if result is :safe {
+    every upper: Stick {
+      if job.is_in_nest(upper) and job.hidden().pile.rests_on(upper, stick) { earlier.has(upper) }
+    }
+  }
+
+  (weights, readings) = (round.job.weights(), round.job.readings)
+  rivals = round.job.sticks()
+    .filter(it => it != stick and round.job.is_in_nest(it) and not earlier.has(it))
+  prove every other: Stick { rivals.has(other) == is_rival(job, other, stick, earlier) }
+  blocking = rivals.filter(rival => round.drawing.rests_on(rival, stick))
+  if not blocking.is_empty() { return :blocked(blocking) }
+  open = rivals.filter(rival => not readings.any(card => rules_out(round, card, rival, stick)))
+  if not open.is_empty() { return :unsure(open) }
+  known = clues_of(round.job)
+  lurking = rivals.filter(rival => can_imagine(weights, readings, known, rival, stick))
+  prove gives(job.hidden(), weights, readings)
+  if lurking.is_empty() { :safe } else { :check_sums(lurking) }
+}
+
+fn rules_out(round: Round, card: Reading, rival: Stick, stick: Stick) -> Bool {
+  load = round.drawing.load(card.stick)
+  load.weight(round.job.weights()) == card.total
+    and load.has(stick)
+    and not round.drawing.rests_on(rival, card.stick)
+}
+
+spec fn is_rival(job: Job, other: Stick, stick: Stick, earlier: [Stick]) -> Bool {
+  other != stick and job.is_in_nest(other) and not earlier.has(other)
+}
+
+// Some card adds up, has the stick hooked or marked, and doesn't have the rival marked.
+spec fn is_ruled_out(round: Round, rival: Stick, stick: Stick) -> Bool {
+  any card in round.job.readings {
+    round.drawing.load(card.stick).weight(round.job.weights()) == card.total
+      and (stick == card.stick or round.drawing.rests_on(stick, card.stick))
+      and not round.drawing.rests_on(rival, card.stick)
+  }
+}
+
+// Verdicts can't see under the moss: they're the same in any two rounds that look alike.
+pub proof fn verdicts_ignore_the_pile(one: Round, other: Round, stick: Stick, earlier: [Stick]) {
+  require one.job.looks_like(other.job), one.drawing == other.drawing
+  claim verdict(one, stick, earlier) == verdict(other, stick, earlier)
+}

@@ -1,0 +1,104 @@
+import ./builder { build }
+import ./pile { Crossing, Pile }
+import ./reasoner { Knowledge }
+import ./roofs { Roof }
+import ./round { Seed }
+
+const alder = 0
+const birch = 1
+const cedar = 2
+const dogwood = 3
+const elm = 4
+const fir = 5
+const gorse = 6
+
+fn lifted_and_marked(roof: Roof, seed: Seed, lifts: [Stick], marks: [(Stick, Stick)]) -> Round {
+  var round = Round(roof, seed)
+  round.job.lift_in_order(lifts)
+  round.drawing = Pile.of(marks.map(((upper, lower)) => Crossing { upper, lower }))
+  round
+}
+
+test "a stick is Blocked by what's drawn on it through an earlier stick too" {
+  round = lifted_and_marked(:mill, 0, [], [(cedar, dogwood), (dogwood, alder)])
+  expect verdict(round, alder, []) == :blocked([cedar, dogwood])
+  expect verdict(round, alder, [dogwood]) == :blocked([cedar])
+  expect verdict(round, alder, [dogwood, cedar]) == :unsure([birch, elm])
+  expect verdict(round, alder, [birch, cedar, dogwood, elm]) == :safe
+}
+
+test "a card rules out its own hooked stick, and nothing unless it adds up" {
+  expect verdict(lifted_and_marked(:mill, 0, [dogwood], [(cedar, dogwood)]), cedar, []) == :safe
+  too_much = lifted_and_marked(:mill, 0, [dogwood], [(cedar, dogwood), (elm, dogwood)])
+  expect verdict(too_much, cedar, []) == :unsure([alder, birch, dogwood, elm])
+}
+
+test "a wrong sum that adds up doesn't make a stick Safe" {
+  marks: List<(Stick, Stick)> = [
+    (elm, birch),
+    (gorse, birch),
+    (alder, dogwood),
+    (elm, dogwood),
+    (fir, cedar),
+    (gorse, cedar),
+  ]
+  round = lifted_and_marked(:inn, 193, [birch, dogwood, cedar], marks)
+  expect verdict(round, fir, [elm, gorse]) == :check_sums([alder, dogwood])
+  expect verdict(round, fir, [elm, gorse, alder, dogwood]) == :safe
+}
+
+// The ticket's words, with the perfect player's piles.
+fn slow_verdict(round: Round, known: Knowledge, stick: Stick, earlier: [Stick]) -> Verdict {
+  var blocking = List<Stick>(), open = List<Stick>(), lurking = List<Stick>()
+  for rival in known.sticks {
+    if rival == stick or earlier.has(rival) or round.job.taken.has(rival) { continue }
+    var is_ruled_out = false
+    for card in round.job.readings {
+      marked = known.sticks.filter(it => round.drawing.rests_on(it, card.stick))
+      adds_up = (marked + [card.stick]).sum(it => round.job.weights()[it]) == card.total
+      if adds_up and (card.stick == stick or marked.has(stick)) and not marked.has(rival) {
+        is_ruled_out = true
+      }
+    }
+
+    if round.drawing.rests_on(rival, stick) { blocking.push(rival) }
+    if not is_ruled_out { open.push(rival) }
+    if known.allows(rival, stick) { lurking.push(rival) }
+  }
+
+  if blocking.size > 0 { return :blocked(blocking) }
+  if open.size > 0 { return :unsure(open) }
+  if lurking.size > 0 { :check_sums(lurking) } else { :safe }
+}
+
+// The cards are marked with any story that fits, since random marks would seldom add up.
+test "whatever is lifted, drawn and taken, each verdict is the one that a slow model gives" (
+  roof: Roof,
+  seed: Seed,
+  extra_lifts: List<Stick>,
+  story: u8,
+  slip: Crossing?,
+  taken: Stick,
+) {
+  set_time_limit(120s)
+  var round = Round(roof, seed)
+  round.job.lift_in_order(round.ribbons + extra_lifts)
+  known = Knowledge.of(round.job.weights(), round.job.readings)
+  for (lower, load) in known.stories[Int(story) % known.stories.size] {
+    for upper in load { _ = round.drawing.add(Crossing { upper, lower }) }
+  }
+
+  if slip is some(line) and max(line.upper, line.lower) < roof.sticks {
+    _ = round.drawing.add(line)
+  }
+
+  real = build(roof, seed).nest.pile
+  order = known.sticks.sorted_by(it => real.load(it).sticks().size)
+  round.job.pull_in_order(order[..taken % roof.sticks / 2])
+  for gone in 0..order.size {
+    for stick in order[gone..] {
+      expect verdict(round, stick, order[..gone])
+        == slow_verdict(round, known, stick, order[..gone])
+    }
+  }
+}
