@@ -54,6 +54,9 @@ pub live phase: Phase = if @job.spilled_by is not none {
 // The drawing has only this nest's sticks, or it wouldn't come back whole from a save.
 tested claim @drawing.crossings.all(c => max(c.upper, c.lower) < @weights.size)
 
+// The plan has only sticks that are still in the nest, whatever is undone.
+tested claim @round.plan.sticks.all(stick => @job.is_in_nest(stick))
+
 // The dial only shows a reading that a lift was spent on.
 tested claim if @hooked is some(reading) { @job.readings.has(reading) }
 
@@ -162,7 +165,7 @@ fn lift(stick: Stick) {
 }
 
 fn pull(stick: Stick) {
-  @round.job.pull(stick)
+  @round.pull(stick)
   if @job.is_cleared() { progress.record(@round.roof, feathers.earned(@round).size) }
   @remark = if @job.is_over() { "" } else { "{name(stick)} came away cleanly." }
 }

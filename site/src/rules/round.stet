@@ -3,6 +3,7 @@ import ./builder { Puzzle, build }
 import ./fairness { needs_no_luck }
 import ./job { Job }
 import ./pile { Pile }
+import ./plan { Plan }
 import ./roofs { Roof }
 import ./sticks { Stick }
 
@@ -16,6 +17,7 @@ pub data Round {
   ribbons: List<Stick>,
   job: Job,
   drawing: Pile = Pile(),
+  plan: Plan = Plan(),
   had_hint: Bool = false,
   is_scale_away: Bool = false,
 }
@@ -27,6 +29,7 @@ pub fn Round.new(roof: Roof, seed: Seed) -> Round {
   claim result.job.weights().size == roof.sticks and result.job.lifts_allowed == roof.lifts
   claim result.job.readings.is_empty() and result.job.is_untouched()
   claim result.drawing.crossings.is_empty() and not result.had_hint and not result.is_scale_away
+  claim result.plan.sticks.is_empty()
 
   // You never have to guess.
   claim result.ribbons.size <= result.job.lifts_allowed
@@ -42,5 +45,18 @@ pub fn Round.new(roof: Roof, seed: Seed) -> Round {
 
 pub fn Round.has_work_to_lose(self) -> Bool {
   not @job.is_over()
-    and not (@job.readings.is_empty() and @job.taken.is_empty() and @drawing.crossings.is_empty())
+    and not (@job.readings.is_empty() and @job.taken.is_empty() and @drawing.crossings.is_empty() and @plan.sticks.is_empty())
+}
+
+// A stick that comes away leaves the plan. One that spills the nest stays in it.
+pub fn Round.pull(edit self, stick: Stick) {
+  claim identical(self, Round { ..old self, job: @job, plan: @plan })
+  claim @plan.sticks == if @job.taken.has(stick) {
+    (old @plan.sticks).filter(other => other != stick)
+  } else {
+    old @plan.sticks
+  }
+
+  @job.pull(stick)
+  if @job.taken.has(stick) { @plan.remove(stick) }
 }

@@ -2,7 +2,9 @@
 // the rules, so a save that has been tampered with can't break them.
 import json { Json }
 import ./builder { build }
+import ./job { Job }
 import ./pile { Crossing, Pile, crossings_make_the_pile }
+import ./plan { Plan }
 import ./roofs { Roof }
 import ./round { Round, Seed }
 import ./sticks { Stick }
@@ -15,6 +17,7 @@ pub data Save {
   drawn: List<Crossing> = [],
   had_hint: Bool = false,
   is_scale_away: Bool = false,
+  planned: List<Stick> = [],
 }
 
 pub Save is Json
@@ -28,6 +31,7 @@ pub fn Save.of(round: Round) -> Save {
     drawn: round.drawing.crossings,
     had_hint: round.had_hint,
     is_scale_away: round.is_scale_away,
+    planned: round.plan.sticks,
   }
 }
 
@@ -47,6 +51,7 @@ pub fn Save.replayed(self) -> Round {
   round.job.lift_in_order(@lifted)
   round.job.pull_in_order(@pulled)
   round.drawing = redrawn(@drawn, @roof.sticks)
+  round.plan = replanned(@planned, round.job)
   round.had_hint = @had_hint
   round.is_scale_away = @is_scale_away
   round
@@ -67,15 +72,42 @@ fn redrawn(drawn: [Crossing], count: Size) -> Pile {
   Pile.of(in_nest)
 }
 
-// It has the nest and the lifts that its roof and seed name, and draws only that nest's sticks.
+fn replanned(planned: [Stick], job: Job) -> Plan {
+  claim every stick in result.sticks { job.is_in_nest(stick) }
+  claim every plan: Plan {
+    if plan.sticks == planned and every stick in planned { job.is_in_nest(stick) } {
+      result == plan
+    }
+  }
+
+  in_nest = planned.filter(stick => job.is_in_nest(stick))
+  prove if every stick in planned { job.is_in_nest(stick) } { in_nest == planned }
+  Plan.of(in_nest)
+}
+
+// It has the nest and the lifts that its roof and seed name, draws only that nest's sticks, and
+// plans only those that are still in it.
 spec fn is_on_its_own_nest(round: Round) -> Bool {
   puzzle = build(round.roof, round.seed)
   round.job.hidden() == puzzle.nest
     and round.ribbons == puzzle.ribbons
     and round.job.lifts_allowed == round.roof.lifts
+    and (every stick in round.plan.sticks { round.job.is_in_nest(stick) })
     and every c in round.drawing.crossings {
       c.upper < round.roof.sticks and c.lower < round.roof.sticks
     }
+}
+
+test "an edited save can't plan a stick twice, or one that isn't in the nest" {
+  save = Save { roof: :forge, seed: 5, pulled: [3], planned: [2, 3, 7, 0, 2] }
+  expect save.replayed().plan.sticks == [2, 0]
+}
+
+test "a planned stick leaves the plan if it comes away, and not if it spills the nest" {
+  var round = Save { roof: :forge, seed: 5, planned: [0, 3, 2] }.replayed()
+  for stick in [3, 0] { round.pull(stick) }
+  expect round.job.spilled_by == 0 and round.plan.sticks == [0, 2]
+  expect Save.of(round).replayed() == round
 }
 
 test "any save gives a round that saves and loads unchanged" (save: Save) {
