@@ -50,7 +50,7 @@ view Page() {
 
   fn run(command: Command) {
     match command {
-      :undo => play.undo_drawing()
+      :undo => play.undo_notes()
       :help => @shows_help = true
     }
   }

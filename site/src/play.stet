@@ -8,7 +8,9 @@ import ./progress
 import ./rules/advice { advise }
 import ./rules/feathers
 import ./rules/nest { Reading }
+import ./rules/notes { Notes, has_step_back, step_back }
 import ./rules/pile { Pile }
+import ./rules/plan { Plan }
 import ./rules/roofs { Roof }
 import ./rules/round { Round, Seed, seed_count }
 import ./rules/save { Save }
@@ -29,7 +31,7 @@ live saved = storage.slot(save_key, first_save, on.outside_change: take_up_saved
 var last_stored: Text? = none
 
 pub var round = saved_round()
-pub var history = undo.History<Pile>.new()
+var history = undo.History<Notes>.new()
 
 // The reading that's on the dial.
 pub var hooked: Reading? = none
@@ -40,6 +42,7 @@ pub var remark = ""
 pub live job = @round.job
 pub live drawing = @round.drawing
 pub live weights = @job.weights()
+pub live can_undo = has_step_back(copy @history, @round)
 
 pub live phase: Phase = if @job.spilled_by is not none {
   :spilled
@@ -111,7 +114,7 @@ fn move_to(roof: Roof, seed: Seed) {
   @saved.read_again()
   while @round.has_work_to_lose() {
     (asked_roof, asked_seed) = (@round.roof, @round.seed)
-    detail = "Your readings and your drawing will be lost."
+    detail = "Your readings, your drawing and your plan will be lost."
     if not await dialog.confirm(
       "Leave this nest?",
       detail: detail,
@@ -178,15 +181,28 @@ fn move_scale(is_away: Bool) {
   @remark = ""
 }
 
-// Once the round is over, the drawing stays as it was.
-pub fn redraw(next: Pile) {
-  if not @job.is_over() {
-    make_move(() => @history.change(edit @round.drawing, it => it = copy next))
-  }
+pub fn redraw(next: Pile) { change_notes(notes => notes.drawing = copy next) }
+
+pub fn replan(change: fn(edit Plan)) { change_notes(notes => change(edit notes.plan)) }
+
+// Once the round is over, the drawing and the plan stay as they were.
+fn change_notes(change: fn(edit Notes)) {
+  if @job.is_over() { return }
+  make_move(() => {
+    var notes = Notes.of(@round)
+    @history.change(edit notes, it => change(edit it))
+    write(notes)
+  })
 }
 
-pub fn undo_drawing() {
-  if not @job.is_over() { make_move(() => @history.undo(edit @round.drawing)) }
+pub fn undo_notes() {
+  if @job.is_over() { return }
+  make_move(() => if step_back(edit @history, @round) is some(notes) { write(notes) })
+}
+
+fn write(notes: Notes) {
+  @round.drawing = notes.drawing
+  @round.plan = notes.plan
 }
 
 pub fn ask_for_hint() { make_move(() => give_hint()) }

@@ -1,6 +1,7 @@
 // The player's notebook.
 import widgets/tabs
 import ./diagram { Diagram, Sketchpad }
+import ./planner { Planner }
 import ./readings { Readings }
 import ../play
 import ../rules/pile { Pile }
@@ -22,11 +23,12 @@ pub view Notebook() {
       <Sketchpad/>
     }
     <Readings/>
+    <Planner/>
   </section>
 }
 
 view Erasers() {
-  <button class="ghost small" disabled={not play.history.can_undo()} on.click={play.undo_drawing()}>
+  <button class="ghost small" disabled={not play.can_undo} on.click={play.undo_notes()}>
     "Undo"
   </button>
   <button

@@ -45,17 +45,21 @@ pub fn Round.new(roof: Roof, seed: Seed) -> Round {
 
 pub fn Round.has_work_to_lose(self) -> Bool {
   not @job.is_over()
-    and not (@job.readings.is_empty() and @job.taken.is_empty() and @drawing.crossings.is_empty() and @plan.sticks.is_empty())
+    and not (@job.readings.is_empty()
+      and @job.taken.is_empty()
+      and @drawing.crossings.is_empty()
+      and @plan.sticks.is_empty())
 }
 
 // A stick that comes away leaves the plan. One that spills the nest stays in it.
 pub fn Round.pull(edit self, stick: Stick) {
   claim identical(self, Round { ..old self, job: @job, plan: @plan })
-  claim @plan.sticks == if @job.taken.has(stick) {
-    (old @plan.sticks).filter(other => other != stick)
-  } else {
-    old @plan.sticks
-  }
+  claim @plan.sticks
+    == if @job.taken.has(stick) {
+      (old @plan.sticks).filter(other => other != stick)
+    } else {
+      old @plan.sticks
+    }
 
   @job.pull(stick)
   if @job.taken.has(stick) { @plan.remove(stick) }

@@ -2,7 +2,6 @@
 // the rules, so a save that has been tampered with can't break them.
 import json { Json }
 import ./builder { build }
-import ./job { Job }
 import ./pile { Crossing, Pile, crossings_make_the_pile }
 import ./plan { Plan }
 import ./roofs { Roof }
@@ -51,7 +50,7 @@ pub fn Save.replayed(self) -> Round {
   round.job.lift_in_order(@lifted)
   round.job.pull_in_order(@pulled)
   round.drawing = redrawn(@drawn, @roof.sticks)
-  round.plan = replanned(@planned, round.job)
+  round.plan = Plan.within(@planned, round.job)
   round.had_hint = @had_hint
   round.is_scale_away = @is_scale_away
   round
@@ -70,19 +69,6 @@ fn redrawn(drawn: [Crossing], count: Size) -> Pile {
   in_nest = drawn.filter(it => max(it.upper, it.lower) < count)
   prove if every c in drawn { c.upper < count and c.lower < count } { in_nest == drawn }
   Pile.of(in_nest)
-}
-
-fn replanned(planned: [Stick], job: Job) -> Plan {
-  claim every stick in result.sticks { job.is_in_nest(stick) }
-  claim every plan: Plan {
-    if plan.sticks == planned and every stick in planned { job.is_in_nest(stick) } {
-      result == plan
-    }
-  }
-
-  in_nest = planned.filter(stick => job.is_in_nest(stick))
-  prove if every stick in planned { job.is_in_nest(stick) } { in_nest == planned }
-  Plan.of(in_nest)
 }
 
 // It has the nest and the lifts that its roof and seed name, draws only that nest's sticks, and

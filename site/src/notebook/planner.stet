@@ -1,0 +1,86 @@
+// The player's plan, with a verdict on each stick in it.
+import icons { Icon }
+import extra/sortable { Sortable }
+import ../play
+import ../rules/sticks { Stick }
+import ../rules/verdicts { Verdict, verdict }
+import ../verdict_words { reason, title }
+import ../woods { name, wood }
+
+data Step { key stick: Stick, place: Int, verdict: Verdict }
+
+table tone(verdict: Verdict) -> Literal {
+  :blocked(_)                  => "blocked"
+  :unsure(_) or :check_sums(_) => "doubted"
+  :safe                        => "safe"
+}
+
+pub view Planner() {
+  live order = play.round.plan.sticks
+  live steps = List.filled_by(@order.size, at => Step {
+    stick: @order[at],
+    place: at + 1,
+    verdict: verdict(play.round, @order[at], @order[..at]),
+  })
+
+  <section class="planner" aria-label="Your plan" tabindex="-1">
+    <h2>"Your plan"</h2>
+    if play.job.is_over() {
+      if @steps.is_empty() { <p class="how">"No stick is left in it."</p> }
+      <ul class="steps" aria-label="Planned sticks">
+        for step in @steps { <li><Row step={step}/></li> }
+      </ul>
+    } else {
+      // These are above the list, so that they stay put as it grows.
+      <div class="picks">
+        for stick in play.job.sticks() { <Pick stick={stick}/> }
+      </div>
+      <p class="how">"Choose sticks in the order that you'll take them. Move one by its handle."</p>
+      <Sortable
+        class="steps"
+        items={@steps}
+        id={step => step.stick}
+        name={step => name(step.stick)}
+        label="Planned sticks"
+        on.move={play.replan(plan => plan.move(value.id, value.to.index))}
+      >
+        view row(step) { <Row step={step}/> }
+      </Sortable>
+    }
+  </section>
+}
+
+view Pick(stick: Stick) {
+  is_planned = play.round.plan.sticks.has(stick)
+
+  <button
+    class="plain pick"
+    aria-label="Plan {name(stick)}"
+    aria-pressed={is_planned}
+    disabled={not play.job.is_in_nest(stick)}
+    on.click={play.replan(plan => if is_planned { plan.remove(stick) } else { plan.add(stick) })}
+  >
+    <b style.background-color={wood(stick).color}>{wood(stick).letter}</b>
+  </button>
+}
+
+view Row(step: Step) {
+  <div class="step">
+    <b class="position" style.background-color={wood(step.stick).color}>"{step.place}"</b>
+    <p>
+      <strong>{name(step.stick)}</strong>
+      " "
+      <span class="verdict {tone(step.verdict)}">{title(step.verdict)}</span>
+      if reason(step.verdict) is some(why) { " " <small>{why}</small> }
+    </p>
+    if not play.job.is_over() {
+      <button
+        class="ghost icon"
+        aria-label="Remove {name(step.stick)} from the plan"
+        on.click={play.replan(plan => plan.remove(step.stick))}
+      >
+        <Icon name={icons.x}/>
+      </button>
+    }
+  </div>
+}
