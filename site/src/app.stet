@@ -20,7 +20,7 @@ import ./street { Street }
 // nest again, by trying a move on a copy of the job, or by replaying a save that it has made up.
 claim never uses build except [Round.new]
 claim never uses Job.lift except [play.choose, Save.replayed]
-claim never uses Job.pull except [play.choose, Save.replayed]
+claim never uses Job.pull except [play.choose, play.follow_plan, Save.replayed]
 claim never uses Save.replayed except [play.saved_round]
 
 // Advice comes only from the call that gives up the feather for no hints.

@@ -3,7 +3,10 @@ import icons { Icon }
 import ./links
 import ./play
 import ./rules/feathers { Feather, earned }
+import ./rules/following { can_follow }
+import ./rules/verdicts { verdict }
 import ./sweep
+import ./verdict_words { in_full }
 import ./woods { name, names }
 
 pub view Controls() {
@@ -12,6 +15,11 @@ pub view Controls() {
       <h2>{heading()}</h2>
       if not play.remark.is_empty() { <p class="remark">{play.remark}</p> }
       <p class="guidance">{guidance()}</p>
+      if play.job.spilled_by is some(pulled) {
+        <p class="hindsight">
+          "{name(pulled)}'s verdict was {in_full(verdict(play.round, pulled, []))}"
+        </p>
+      }
       if play.phase == :cleared { <Awards/> }
     </div>
     <div class="row">
@@ -63,8 +71,17 @@ view Buttons() {
     >
       "Dismantle the nest"
     </button>
-    :dismantling => if play.job.is_untouched() {
-      <button on.click={play.set_scale_away(false)}>"Back to the scale"</button>
+    :dismantling => {
+      if play.job.is_untouched() {
+        <button on.click={play.set_scale_away(false)}>"Back to the scale"</button>
+      }
+      <button
+        class="primary follow"
+        disabled={not can_follow(play.round)}
+        on.click={play.follow_plan()}
+      >
+        "Follow the plan"
+      </button>
     }
     :spilled => <button class="primary" on.click={play.climb(play.round.roof)}>
       "Try another nest"

@@ -28,7 +28,7 @@ fn make(tab: BrowserTab, move: Move) {
   if is_over(tab) { return }
   match move {
     :choose(stick) => click_if_there(tab, css(".stick:not(.taken)[aria-label$={name(stick)}]"))
-    :switch_scale => click_if_there(tab, css(".controls .row > button:not(.ghost)"))
+    :switch_scale => click_if_there(tab, css(".controls .row > button:not(.ghost, .follow)"))
     :draw(upper, lower) => for stick in [upper, lower] { tab.click("Draw {name(stick)}") }
     :clear => if tab.is_enabled("Clear") { tab.click("Clear") }
     :hint => tab.click("Hint")

@@ -7,6 +7,7 @@ import ./links { linked_nest }
 import ./progress
 import ./rules/advice { advise }
 import ./rules/feathers
+import ./rules/following { follow }
 import ./rules/nest { Reading }
 import ./rules/notes { Notes, has_step_back, step_back }
 import ./rules/pile { Pile }
@@ -15,8 +16,10 @@ import ./rules/roofs { Roof }
 import ./rules/round { Round, Seed, seed_count }
 import ./rules/save { Save }
 import ./rules/sticks { Stick }
+import ./rules/verdicts { verdict }
 import ./sweep
-import ./woods { name }
+import ./verdict_words { in_full }
+import ./woods { name, names }
 
 pub type Phase = weighing | dismantling | cleared | spilled
 
@@ -169,8 +172,24 @@ fn lift(stick: Stick) {
 
 fn pull(stick: Stick) {
   @round.pull(stick)
+  after_taking([stick])
+}
+
+fn after_taking(sticks: [Stick]) {
   if @job.is_cleared() { progress.record(@round.roof, feathers.earned(@round).size) }
-  @remark = if @job.is_over() { "" } else { "{name(stick)} came away cleanly." }
+  @remark = if @job.is_over() { "" } else { "{names(sticks)} came away cleanly." }
+}
+
+pub fn follow_plan() {
+  make_move(() => {
+    already_taken = @job.taken.size
+    follow(edit @round)
+    after_taking(copy @job.taken[already_taken..])
+    if @round.plan.sticks.first() is some(next) {
+      why = in_full(verdict(@round, next, []))
+      @remark += " {name(next)} stopped the plan. Its verdict was {why}"
+    }
+  })
 }
 
 pub fn set_scale_away(is_away: Bool) { make_move(() => move_scale(is_away)) }

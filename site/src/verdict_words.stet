@@ -9,6 +9,8 @@ pub table title(verdict: Verdict) -> Str {
   :safe          => "Safe"
 }
 
+pub fn in_full(verdict: Verdict) -> Text { "{title(verdict)}. {reason(verdict) else ""}".trim() }
+
 pub fn reason(verdict: Verdict) -> Text? {
   match verdict {
     :blocked(rivals) => "You've drawn {names(rivals)} on it."

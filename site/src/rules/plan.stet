@@ -57,6 +57,7 @@ pub fn Plan.add(edit self, stick: Stick) {
 // The others close up, in the same order.
 pub fn Plan.remove(edit self, stick: Stick) {
   claim @sticks == (old @sticks).filter(other => other != stick)
+  claim if (old @sticks).first() == stick { @sticks == (old @sticks)[1..] }
 
   @sticks = @sticks.filter(other => other != stick)
 }

@@ -61,6 +61,10 @@ pub fn Round.pull(edit self, stick: Stick) {
       old @plan.sticks
     }
 
+  claim if @job.taken.has(stick) and (old @plan.sticks).first() == stick {
+    @plan.sticks == (old @plan.sticks)[1..]
+  }
+
   @job.pull(stick)
   if @job.taken.has(stick) { @plan.remove(stick) }
 }

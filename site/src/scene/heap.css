@@ -5,6 +5,8 @@
 
 .label { fill: #fffaf0; stroke: #4a3220; stroke-width: 2 }
 .tag text { fill: var(--ink); font-size: 20px; font-weight: 700; text-anchor: middle; dominant-baseline: central }
+.place circle { fill: var(--ink); stroke: #fffaf0; stroke-width: 1.5 }
+.tag .place text { fill: #fffaf0 }
 
 .stick { opacity: 1; cursor: pointer; outline: none; transform-box: fill-box; transform-origin: center; transition: transform 0.3s }
 .stick[aria-disabled="true"] { pointer-events: none }

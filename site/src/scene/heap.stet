@@ -71,10 +71,17 @@ view StickButton(stick: Stick) {
   live fate = fate_of(stick)
   live is_in_play = @fate != :taken and not play.job.is_over()
   live has_ribbon = play.round.ribbons.has(stick)
+  live place = if play.phase == :weighing {
+    none
+  } else {
+    play.round.plan.sticks.find(stick).map(at => at + 1)
+  }
+
   live verb = if play.phase == :weighing { "Lift" } else { "Take" }
 
   weight = play.weights.get(stick) else return
   tip = along(stick, play.weights.size, 1.0)
+  planned = if @place is some(number) { ", number {number} in your plan" } else { "" }
 
   <g
     class="stick {@fate.name}"
@@ -83,7 +90,7 @@ view StickButton(stick: Stick) {
     tabindex={if @is_in_play { 0 } else { -1 }}
     aria-disabled={not @is_in_play}
     aria-label="{@verb} {name(stick)}"
-    aria-description="{weight} oz{if @has_ribbon { ", with a ribbon" } else { "" }}"
+    aria-description="{weight} oz{if @has_ribbon { ", with a ribbon" } else { "" }}{planned}"
     on.click={play.choose(stick)}
     on.keydown.enter={play.choose(stick)}
     on.keydown.space.prevent={play.choose(stick)}
@@ -95,6 +102,12 @@ view StickButton(stick: Stick) {
       <circle cx="-17" r="14" fill={wood(stick).color}/>
       <text x="-17">{wood(stick).letter}</text>
       <text x="13">"{weight}"</text>
+      if @place is some(number) {
+        <g class="place" transform="translate(0 -32)">
+          <circle r="16"/>
+          <text>"{number}"</text>
+        </g>
+      }
     </g>
   </g>
 }

@@ -1,0 +1,152 @@
+// Taking a nest apart with a plan.
+import test_tabs { BrowserTab, css, open_blank_tab, open_tab }
+import ./notebook/planner {
+  click_each, nudge, open_marked_mill, open_misread_inn, order_in, plan, plan_in,
+}
+import ./rules/roofs { Roof }
+import ./woods { Wood }
+
+with test_tabs
+
+// The numbered tags, as in "B 4 1" for Birch, which weighs 4 and is first.
+fn numbered_tags(tab: BrowserTab) -> List<Text> {
+  tab.texts(css(".tag:has(.place) text")).chunks(3).map(parts => parts.join(" "))
+}
+
+test "following the plan stops at a stick that isn't Safe, and clears the nest once all are" {
+  tab = open_marked_mill()
+  plan(tab, ["Cedar", "Birch", "Dogwood", "Alder", "Elm"])
+  expect plan_in(tab)
+    == ["Cedar: Safe", "Birch: Unsure (Dogwood)", "Dogwood: Safe", "Alder: Safe", "Elm: Safe"]
+  expect not tab.is_visible("Follow the plan") and numbered_tags(tab) == []
+  tab.click("Dismantle the nest")
+  expect numbered_tags(tab) == ["A 1 4", "B 4 2", "C 6 1", "D 10 3", "E 11 5"]
+
+  tab.click("Follow the plan")
+  expect tab.texts(css(".remark")) == [
+    "Cedar came away cleanly. Birch stopped the plan. Its verdict was Unsure. No card rules out Dogwood.",
+  ]
+  expect tab.is_disabled("Follow the plan") and tab.is_visible("4 sticks to go")
+  expect numbered_tags(tab) == ["A 1 3", "B 4 1", "D 10 2", "E 11 4"]
+  expect tab.attribute("Take Birch", "aria-description") == "4 oz, number 1 in your plan"
+
+  nudge(tab, "Dogwood", "up")
+  expect plan_in(tab) == ["Dogwood: Safe", "Birch: Safe", "Alder: Safe", "Elm: Safe"]
+  tab.click("Follow the plan")
+  expect tab.is_visible("You moved 5 sticks with 2 lifts.")
+    and not tab.is_visible("Follow the plan")
+  expect tab.count(css(".awards .won")) == 3 and tab.count(css("[aria-label=Mill] .won")) == 3
+}
+
+test "a spill gives the stick's verdict, planned or not, and fixes the plan" {
+  tab = open_marked_mill()
+  tab.click("Plan Alder")
+  expect plan_in(tab) == ["Alder: Blocked (Birch, Cedar, Dogwood)"]
+  click_each(tab, ["Dismantle the nest", "Take Cedar"])
+  expect plan_in(tab) == ["Alder: Blocked (Birch, Dogwood)"]
+  expect tab.count(css(".planner button")) > 0
+  tab.click("Take Birch")
+  tab.press("ctrl+z")
+  if each(false, true) { tab.reload() }
+  expect tab.is_visible("Birch was still holding up Dogwood.")
+  expect tab.is_visible("Birch's verdict was Unsure. No card rules out Dogwood.")
+  expect order_in(tab) == ["Alder"] and tab.count(css(".planner button")) == 0
+}
+
+test "a spill gives the verdict from the head of the plan, and not from the stick's own place" {
+  tab = open_marked_mill()
+  plan(tab, ["Cedar", "Dogwood"])
+  click_each(tab, ["Dismantle the nest", "Take Dogwood"])
+  expect tab.is_visible("Dogwood's verdict was Blocked. You've drawn Cedar on it.")
+  expect plan_in(tab) == ["Cedar: Safe", "Dogwood: Safe"]
+}
+
+test "an order that's safe whichever sum is right can be followed, with the wrong one marked" {
+  (tab, order) = (open_misread_inn(), ["Elm", "Alder", "Dogwood", "Gorse", "Fir", "Birch", "Cedar"])
+  plan(tab, order)
+  expect plan_in(tab) == order.map(stick => "{stick}: Safe")
+  click_each(tab, ["Dismantle the nest", "Follow the plan"])
+  expect tab.is_visible("You moved 7 sticks with 3 lifts.")
+}
+
+test "a save from before plans opens with an empty one, and Clear leaves a plan alone" {
+  tab = open_blank_tab()
+  tab.store(
+    :local,
+    "round",
+    `{"roof":"forge","seed":5,"lifted":[2],"pulled":[],"drawn":[{"upper":3,"lower":2}],"had_hint":false,"is_scale_away":true}`,
+  )
+  tab.visit("/")
+  expect tab.is_visible("4 sticks to go")
+    and plan_in(tab) == []
+    and tab.is_disabled("Follow the plan")
+  plan(tab, ["Dogwood", "Cedar"])
+  tab.click("Clear")
+  expect plan_in(tab) == ["Dogwood: Unsure (Alder, Birch, Cedar)", "Cedar: Unsure (Alder, Birch)"]
+  expect tab.is_disabled("Follow the plan")
+  click_each(tab, ["Undo", "Follow the plan"])
+  expect tab.is_visible("2 sticks to go") and tab.is_disabled("Follow the plan")
+  expect tab.texts(css(".remark")) == ["Dogwood and Cedar came away cleanly."]
+}
+
+// No number touches a letter, a weight or another number, and all are in the window.
+fn expect_clear_tags(tab: BrowserTab, count: Int) {
+  numbers = tab.bounding_boxes(css(".place"))
+  others = tab.bounding_boxes(css(".tag > text"))
+  expect numbers.size == count and others.size == 2 * count
+  for number in numbers {
+    expect numbers.count(it => it.overlaps(number)) == 1
+      and not others.any(it => it.overlaps(number))
+  }
+
+  for box in numbers + others + [tab.bounding_box("Follow the plan")] {
+    expect box.x >= 0.0
+      and box.x + box.width <= 390.0
+      and box.y >= 0.0
+      and box.y + box.height <= 800.0
+  }
+}
+
+fn open_phone(address: Str) -> BrowserTab {
+  tab = open_blank_tab()
+  tab.add_touch_screen()
+  tab.resize(390, 800)
+  tab.visit(address)
+  tab
+}
+
+test "the largest nest is planned by finger, and its tags and the button fit a phone together" {
+  set_time_limit(120s)
+  tab = open_phone("/?roof=castle&nest=5")
+  for stick in ["Alder", "Fir", "Gorse", "Birch", "Hazel"] { tab.tap("Lift {stick}") }
+  expect tab.texts(css(".reading h3"))
+    == ["Alder read 157", "Fir read 108", "Gorse read 261", "Birch read 78", "Hazel read 97"]
+  for mark in [
+    "Ivy on Hazel", "Ivy on Birch", "Dogwood on Birch", "Birch on Fir", "Hazel on Alder",
+    "Juniper on Alder", "Elm on Gorse", "Fir on Gorse", "Hazel on Gorse", "Juniper on Gorse",
+  ] {
+    tab.tap(mark)
+  }
+
+  order = ["Ivy", "Dogwood", "Birch", "Hazel", "Juniper", "Fir", "Alder", "Elm", "Gorse", "Cedar"]
+  for stick in order { tab.tap("Plan {stick}") }
+  expect plan_in(tab) == order.map(stick => "{stick}: Safe")
+  expect not tab.overflows_horizontally(css("html, .notebook, .planner, .step"))
+
+  tab.tap("Dismantle the nest")
+  tab.scroll_by(css(".controls"), 0.0, -5000.0)
+  expect_clear_tags(tab, 10)
+  tab.tap("Follow the plan")
+  expect tab.is_visible("You moved 10 sticks with 5 lifts.")
+}
+
+test "on every roof, the longest verdicts and the numbered tags can be read on a phone" {
+  set_time_limit(120s)
+  roof = each(Roof.all)
+  tab = open_phone("/?roof={roof.name}&nest=5")
+  plan(tab, Wood.all[..roof.sticks].map(it => it.title[..]))
+  expect not tab.overflows_horizontally(css("html, .notebook, .planner, .step"))
+  tab.click("Dismantle the nest")
+  tab.scroll_by(css(".controls"), 0.0, -5000.0)
+  expect_clear_tags(tab, roof.sticks)
+}
