@@ -1,11 +1,12 @@
 // Tries every nest that a link can name. It takes about ten minutes on four cores, so the gate
-// doesn't run it. Run it after any change to the builder, the clues, the sweep or the help's rule:
+// doesn't run it. Run it after any change to the builder, the clues, the sweep, the verdicts or the
+// help's rule:
 //
 //     stet build slow/every_nest.stet -o tmp/every_nest && tmp/every_nest
 import parallel
 import /site/src/rules/advice { advise }
 import /site/src/rules/builder { build }
-import /site/src/rules/reader { help_always_clears }
+import /site/src/rules/reader { always_has_a_safe_plan, help_always_clears }
 import /site/src/rules/reasoner { never_has_to_guess }
 import /site/src/rules/roofs { Roof }
 import /site/src/rules/round { Round, Seed, seed_count }
@@ -14,6 +15,7 @@ fn is_fair(roof: Roof, seed: Seed) -> Bool {
   puzzle = build(roof, seed)
   never_has_to_guess(puzzle.nest, puzzle.ribbons, roof.lifts)
     and help_always_clears(puzzle.nest, puzzle.ribbons, roof.lifts)
+    and always_has_a_safe_plan(puzzle.nest, Round(roof, seed))
 }
 
 fn sweep_clears(roof: Roof, seed: Seed) -> Bool {

@@ -1,6 +1,6 @@
 import ./builder { Puzzle, build }
 import ./roofs { Roof }
-import ./round { Seed }
+import ./round { Round, Seed }
 
 test "with the lifts that the help asks for, every order that it allows clears the nest" (
   roof: Roof,
@@ -9,6 +9,14 @@ test "with the lifts that the help asks for, every order that it allows clears t
   set_time_limit(120s)
   Puzzle { nest, ribbons } = build(roof, seed)
   expect help_always_clears(nest, ribbons, roof.lifts)
+}
+
+test "with the lifts that the help asks for, and true marks, some plan is Safe throughout" (
+  roof: Roof,
+  seed: Seed,
+) {
+  set_time_limit(120s)
+  expect always_has_a_safe_plan(build(roof, seed).nest, Round(roof, seed))
 }
 
 const alder = 0

@@ -102,3 +102,34 @@ test "whatever is lifted, drawn and taken, each verdict is the one that a slow m
     }
   }
 }
+
+// "How to play" relies on this, when it says that two sticks that name each other are in doubt.
+test "once every card adds up, any rival that's named could really be on the stick" (
+  roof: Roof,
+  seed: Seed,
+  lifts: List<Stick>,
+  story: u8,
+  lines: List<Crossing>,
+) {
+  set_time_limit(120s)
+  var round = Round(roof, seed)
+  round.job.lift_in_order(lifts)
+  known = Knowledge.of(round.job.weights(), round.job.readings)
+  marks = known.stories[Int(story) % known.stories.size]
+  for (lower, load) in marks {
+    for upper in load { _ = round.drawing.add(Crossing { upper, lower }) }
+  }
+
+  // Any other line may be drawn too, right or wrong, as long as it changes no card.
+  for line in lines.filter(it => max(it.upper, it.lower) < roof.sticks) {
+    var next = copy round.drawing
+    _ = next.add(line)
+    if marks.all(((lower, load)) => next.load(lower).sticks() == load) { round.drawing = next }
+  }
+
+  for stick in known.sticks {
+    if verdict(round, stick, []) is :blocked(rivals) | :unsure(rivals) | :check_sums(rivals) {
+      expect rivals.all(rival => known.allows(rival, stick))
+    }
+  }
+}
