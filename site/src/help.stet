@@ -36,6 +36,13 @@ pub view Help(on.close) {
         "If the readings together still add up in more than one way, take only a stick that's safe whichever way is right, even if it's out of turn. It's safe if no stick that's left could be resting on it."
       </li>
     </ul>
+    <h3>"Have your order checked"</h3>
+    <p class="planning">
+      "Put sticks in order under \"Your plan\". Each is checked against those that would still be in the nest at its turn. It's Blocked if you've drawn one of them on it, and Unsure if no card that adds up rules one out. Check your sums means that the readings could add up another way, with one on it. Otherwise it's Safe, and with the scale away, \"Follow the plan\" takes it for you."
+    </p>
+    <p class="planning">
+      "Once every card adds up, try two sticks in both orders. If whichever goes first names the other, either could be on top, so those two are still in doubt."
+    </p>
     <footer><button class="primary" on.click={on.close()}>"Back to the roof"</button></footer>
   </dialog.Dialog>
 }

@@ -13,6 +13,17 @@ test "the help gives the whole rule for taking the sticks" {
   ]
 }
 
+test "the help explains the plan, and how it shows a doubt" {
+  tab = open_tab("/")
+  tab.click("How to play")
+  for word in ["Your plan", "Blocked", "Unsure", "Check your sums", "Safe", "Follow the plan"] {
+    expect tab.has_text(css(".help .planning"), word)
+  }
+
+  expect tab.texts(css(".help .planning")).last()
+    == "Once every card adds up, try two sticks in both orders. If whichever goes first names the other, either could be on top, so those two are still in doubt."
+}
+
 fn dismantle(tab: BrowserTab, order: [Str]) {
   tab.click("Dismantle the nest")
   for stick in order { tab.click("Take {stick}") }
