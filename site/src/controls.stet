@@ -58,7 +58,7 @@ fn guidance() -> Text {
     :cleared => "You moved {play.weights.size} sticks with {play.job.readings.size.with_noun("lift", "lifts")}."
     :weighing if play.job.lifts_left() == 0 =>
       "Mark which sticks came up, work out a safe order, and then dismantle the nest."
-    :weighing => sweep.lesson(play.round.roof)
+    :weighing => sweep.lesson(play.round)
     else => "Choose a stick that has nothing resting on it. Take care, since the moss may hide crossings that you haven't drawn."
   }
 }

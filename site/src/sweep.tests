@@ -63,6 +63,25 @@ test "a hint leaves the scale away once a stick has been taken" {
   expect heading(tab) == "2 sticks to go" and not is_scale_out(tab)
 }
 
+test "a lesson says to start with the ribbons only until they've all been lifted" {
+  roof = each(Roof.all)
+  tab = open_tab("/?roof={roof.name}&nest=5")
+  for ribbon in Round(roof, 5).ribbons {
+    expect tab.has_text(css(".guidance"), "Start with the ribbon")
+      == (roof is :forge | :brewery | :castle)
+    tab.click("Lift {name(ribbon)}")
+  }
+
+  if each(false, true) { tab.reload() }
+  for words in ["Start with", "red ribbon"] { expect not tab.has_text(css(".guidance"), words) }
+}
+
+test "lifting a stick that has no ribbon doesn't end the advice to start with one" {
+  tab = open_tab("/?roof=forge&nest=5")
+  tab.click("Lift Alder")
+  expect tab.has_text(css(".guidance"), "Start with the ribbon.")
+}
+
 type Move = choose(Stick) | switch_scale | draw(Stick, Stick) | reload | ask | ask_and_obey
 type Moves = List<Move> where it.size <= 16
 
