@@ -1,5 +1,6 @@
 // A picture of a pile. In the player's own, sticks can be joined by a drag or by choosing two.
-import ./layout { Layout, Line, height, token_height, token_width, tray_top, width }
+import viewport
+import ./layout { Layout, Line, Paper, token_height, token_width }
 import ./pencil
 import ../play
 import ../point { Point }
@@ -11,6 +12,9 @@ import ../woods { name, wood }
 // A drag belongs to the mouse or the finger that began it, and takes no notice of any other.
 data Drag { stick: Stick, pointer_id: Int, pointer: Point? = none }
 
+// Any narrower, and the wide paper would shrink the sticks.
+live is_phone = viewport.width < 540
+
 pub view Sketchpad() {
   var picked: Stick? = none
   var drag: Drag? = none
@@ -19,7 +23,7 @@ pub view Sketchpad() {
   // A mouse's drag ends with a click, even if it was given up, and that mustn't pick the stick.
   var was_dragged = false
 
-  live plan = Layout.of(play.drawing, play.weights.size)
+  live picture = Layout.of(play.drawing, play.weights.size, is_phone: @is_phone)
 
   fn pick(stick: Stick) {
     upper = @picked.take() else {
@@ -41,8 +45,8 @@ pub view Sketchpad() {
   fn follow(event: PointerEvent) {
     if is_stray(event) { return }
     held = @drag else return
-    pointer = on_paper(event)
-    if held.pointer is none and @plan.stick_at(pointer) == held.stick { return }
+    pointer = on_paper(event, @picture.paper)
+    if held.pointer is none and @picture.stick_at(pointer) == held.stick { return }
     @drag = Drag { ..held, pointer }
     @picked = none
   }
@@ -52,7 +56,7 @@ pub view Sketchpad() {
     held = @drag.take() else return
     pointer = held.pointer else return
     @was_dragged = true
-    if @plan.stick_at(pointer) is some(lower) and lower != held.stick {
+    if @picture.stick_at(pointer) is some(lower) and lower != held.stick {
       pencil.toggle(held.stick, lower)
     }
   }
@@ -64,18 +68,18 @@ pub view Sketchpad() {
 
   fn rub_out(point: Point) {
     cancel()
-    if @plan.line_at(point) is some(crossing) { play.redraw(play.drawing.without(crossing)) }
+    if @picture.line_at(point) is some(crossing) { play.redraw(play.drawing.without(crossing)) }
   }
 
-  aimed_at = if @hover is some(point) { @plan.line_at(point) } else { none }
-  target = if @drag?.pointer is some(pointer) { @plan.stick_at(pointer) } else { none }
+  aimed_at = if @hover is some(point) { @picture.line_at(point) } else { none }
+  target = if @drag?.pointer is some(pointer) { @picture.stick_at(pointer) } else { none }
 
   <svg
     class="diagram sketchpad"
-    viewBox="0 0 {width} {height}"
+    viewBox="0 0 {@picture.paper.width} {@picture.paper.height}"
     role="group"
     aria-label="Your drawing"
-    aria-description={describe_all(@plan)}
+    aria-description={describe_all(@picture)}
     on.pointermove={follow(event)}
     on.pointerup={release(event)}
     on.pointercancel={if not is_stray(event) { cancel() }}
@@ -85,22 +89,22 @@ pub view Sketchpad() {
     <rect
       role="presentation"
       class.aimed={aimed_at is not none}
-      width={width}
-      height={height}
+      width={@picture.paper.width}
+      height={@picture.paper.height}
       fill="transparent"
-      on.click={rub_out(on_paper(event))}
-      on.pointermove={@hover = on_paper(event)}
+      on.click={rub_out(on_paper(event, @picture.paper))}
+      on.pointermove={@hover = on_paper(event, @picture.paper)}
       on.pointerleave={@hover = none}
     />
-    <Tray plan={@plan}/>
-    for line in @plan.lines {
+    <Tray picture={@picture}/>
+    for line in @picture.lines {
       <Stroke line={line} class.aimed={aimed_at == line.crossing}/>
     }
     if @drag is some(held) and held.pointer is some(to) {
-      from = @plan.places[held.stick]
+      from = @picture.places[held.stick]
       <path class="pending" d="M {from.x} {from.y} L {to.x} {to.y}"/>
     }
-    for stick, place in @plan.places key stick {
+    for stick, place in @picture.places key stick {
       <Token
         stick={stick}
         place={place}
@@ -128,23 +132,23 @@ pub view Sketchpad() {
 }
 
 // The event's element has to be the size of the whole picture.
-fn on_paper(event: PointerEvent) -> Point {
-  Point { x: event.x * width / event.width, y: event.y * height / event.height }
+fn on_paper(event: PointerEvent, paper: Paper) -> Point {
+  Point { x: event.x * paper.width / event.width, y: event.y * paper.height / event.height }
 }
 
 // A pile that can only be looked at.
 pub view Diagram(pile: Pile) {
-  live plan = Layout.of(pile, play.weights.size)
+  live picture = Layout.of(pile, play.weights.size, is_phone: @is_phone)
 
   <svg
     class="diagram"
-    viewBox="0 0 {width} {height}"
+    viewBox="0 0 {@picture.paper.width} {@picture.paper.height}"
     role="img"
-    aria-label="A pile. {describe_all(@plan)}"
+    aria-label="A pile. {describe_all(@picture)}"
   >
-    <Tray plan={@plan}/>
-    for line in @plan.lines { <Stroke line={line}/> }
-    for stick, place in @plan.places key stick {
+    <Tray picture={@picture}/>
+    for line in @picture.lines { <Stroke line={line}/> }
+    for stick, place in @picture.places key stick {
       <Token
         stick={stick}
         place={place}
@@ -159,13 +163,15 @@ fn describe(line: Line) -> Text {
   "{name(line.crossing.upper)} rests on {name(line.crossing.lower)}"
 }
 
-fn describe_all(plan: Layout) -> Text { plan.lines.map(describe).join(". ") }
+fn describe_all(picture: Layout) -> Text { picture.lines.map(describe).join(". ") }
 
-view Tray(plan: Layout) {
-  if plan.lines.is_empty() {
+view Tray(picture: Layout) {
+  (width, height, tray_top) = (picture.paper.width, picture.paper.height, picture.tray_top)
+
+  if picture.lines.is_empty() {
     <text class="blank" x={width / 2.0} y={tray_top / 2.0}>"Nothing drawn"</text>
   }
-  if plan.has_tray {
+  if tray_top < height {
     <rect class="tray" y={tray_top} width={width} height={height - tray_top}/>
   }
 }

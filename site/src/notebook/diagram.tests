@@ -236,3 +236,26 @@ test "whatever happens in a drag, it draws its own line or is given up, and leav
   tab.click("Draw Cedar")
   expect tab.texts(css(".token[aria-pressed=true]")) == ["C 12"]
 }
+
+test "on a phone the sticks are large where there's room, and the cards stay put" {
+  tab = open_tab("/?roof={each("bakery", "castle")}&nest=5")
+  tab.set_reduced_motion(true)
+  tab.resize(390, 800)
+  pad = tab.bounding_box(css(".sketchpad"))
+  expect tab.bounding_boxes(css(".log")).all(box => box.width >= 55.0 and box.height >= 30.0)
+
+  // A drag and a click on a line have to find their places on this paper too.
+  tab.drag("Draw Cedar", "Draw Alder")
+  expect lines(tab) == ["Cedar rests on Alder"]
+  expect tab.bounding_boxes(css(".log")).all(box => box.width >= 55.0 and box.height >= 30.0)
+  click_at(tab, Point { x: 141.0, y: 85.0 })
+  expect lines(tab) == [] and tab.bounding_box(css(".sketchpad")).height == pad.height
+}
+
+test "on a phone a tall drawing takes no more of the page, and its sticks are still large" {
+  (empty, tall) = (open_tab("/", browser: "empty"), open_drawing(tall_drawing()))
+  for tab in [empty, tall] { tab.resize(390, 800) }
+  pad = tall.bounding_box(css(".sketchpad"))
+  expect (pad.height - empty.bounding_box(css(".sketchpad")).height).abs() < 0.5
+  expect tall.bounding_boxes(css(".log")).all(box => box.width >= 45.0)
+}

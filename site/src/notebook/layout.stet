@@ -4,50 +4,83 @@ import ../point { Point }
 import ../rules/pile { Crossing, Pile }
 import ../rules/sticks { Stick, first_sticks }
 
-pub const width = 500.0
-pub const height = 250.0
 pub const token_width = 46.0
 pub const token_height = 26.0
 
-// Sticks that have no lines wait in a tray along the bottom.
-pub const tray_top = height - 44.0
-
+const tray_row_height = 44.0
 const widest_gap = 104.0
 const tallest_gap = 80.0
+const zigzag_gap = token_height + 12.0
 const line_margin = 8.0
 
 // No line comes this near to the middle of a stick that isn't one of its two.
 const clearance = Point { x: token_width / 2.0 + 5.0, y: token_height / 2.0 + 2.0 }
 
+// The paper is stretched to fill the notebook's width, so a smaller one makes the sticks larger.
+// Sticks that have no lines wait in a tray along the bottom, at most `tray_columns` to a row.
+pub data Paper { width: F64, height: F64, tray_columns: Size }
+
+const wide_paper = Paper { width: 500.0, height: 250.0, tray_columns: 10 }
+
+// These are all one shape, so that the cards below stay put as the drawing changes.
+const phone_papers = [
+  Paper { width: 282.0, height: 235.0, tray_columns: 5 },
+  Paper { width: 342.0, height: 285.0, tray_columns: 6 },
+  Paper { width: 420.0, height: 350.0, tray_columns: 8 },
+  Paper { width: 498.0, height: 415.0, tray_columns: 10 },
+]
+
 // A line runs straight from each of its points to the next, and bends to get round other sticks.
 pub data Line { key crossing: Crossing, points: List<Point> }
-pub data Layout { places: List<Point>, lines: List<Line>, has_tray: Bool }
+pub data Layout { paper: Paper, tray_top: F64, places: List<Point>, lines: List<Line> }
 
-pub fn Layout.of(pile: Pile, count: Size) -> Layout {
+pub fn Layout.of(pile: Pile, count: Size, is_phone: Bool = false) -> Layout {
   sticks = first_sticks(count)
   loose = sticks.filter(stick => not pile.crossings.any(c => c.upper == stick or c.lower == stick))
   rows = rows_of(pile, sticks.filter(stick => not loose.has(stick)))
-  room = if loose.is_empty() { height } else { tray_top }
-  gap = min(tallest_gap, (room - token_height - 16.0) / F64(max(rows.size - 1, 1)))
+  paper = if is_phone { smallest_paper(rows, loose.size) } else { wide_paper }
+  room = paper.tray_top(loose.size)
+  gap = row_gap(room, rows.size)
 
   var places = List.filled(count, Point { x: 0.0, y: 0.0 })
-  spread(edit places, loose, (tray_top + height) / 2.0, 0.0)
+  for at, row in loose.chunks(paper.tray_columns) {
+    spread(edit places, row, paper.width, room + tray_row_height * (F64(at) + 0.5), 0.0)
+  }
+
   for level, row in rows {
     y = room / 2.0 + gap * (F64(rows.size - 1) / 2.0 - F64(level))
 
     // The rows of a very tall pile zigzag, to leave room for their lines.
-    lean = if gap > token_height + 12.0 { 0.0 } else if level % 2 == 0 { -1.0 } else { 1.0 }
+    lean = if gap > zigzag_gap { 0.0 } else if level % 2 == 0 { -1.0 } else { 1.0 }
     in_order = row.sorted_by(stick => middle_of_supports(pile, places, stick))
-    spread(edit places, in_order, y, lean)
+    spread(edit places, in_order, paper.width, y, lean)
   }
 
   // A crossing that follows from others needs no line.
   var lines = List<Line>()
   for crossing in pile.crossings.filter(c => pile.between(c.upper, c.lower) is none) {
-    lines.push(route(crossing, places, lines))
+    lines.push(route(crossing, places, paper.width, lines))
   }
 
-  Layout { places, lines, has_tray: not loose.is_empty() }
+  Layout { paper, tray_top: room, places, lines }
+}
+
+fn Paper.tray_top(self, loose: Size) -> F64 {
+  @height - tray_row_height * F64(loose.ceil_div(@tray_columns))
+}
+
+fn row_gap(room: F64, rows: Size) -> F64 {
+  min(tallest_gap, (room - token_height - 16.0) / F64(max(rows - 1, 1)))
+}
+
+// The first on which the rows needn't zigzag, and a line can pass between any two sticks.
+fn smallest_paper(rows: [List<Stick>], loose: Size) -> Paper {
+  fitting = phone_papers.first_where(paper => {
+    row_gap(paper.tray_top(loose), rows.size) > zigzag_gap
+      and rows.all(row => F64(row.size) * (token_width + 17.0) <= paper.width)
+  })
+
+  fitting else phone_papers[phone_papers.size - 1]
 }
 
 pub fn Layout.stick_at(self, point: Point) -> Stick? {
@@ -61,7 +94,7 @@ pub fn Layout.line_at(self, point: Point) -> Crossing? {
 }
 
 fn Line.distance_to(self, point: Point) -> F64 {
-  var least = width
+  var least = wide_paper.width
   for at in 1..@points.size {
     least = min(least, point.distance_to(point.nearest_between(@points[at - 1], @points[at])))
   }
@@ -92,7 +125,7 @@ fn middle_of_supports(pile: Pile, places: [Point], stick: Stick) -> F64 {
 }
 
 // A row that leans by -1 or 1 keeps to the left or the right half of the page.
-fn spread(edit places: List<Point>, row: [Stick], y: F64, lean: F64) {
+fn spread(edit places: List<Point>, row: [Stick], width: F64, y: F64, lean: F64) {
   room = if lean == 0.0 { width } else { width / 2.0 }
   for at, stick in row {
     gap = min(widest_gap, room / F64(row.size))
@@ -103,13 +136,13 @@ fn spread(edit places: List<Point>, row: [Stick], y: F64, lean: F64) {
 
 // A line that touched a third stick would seem to end on it. And if two lines shared a bend, it
 // wouldn't be clear which went where.
-fn route(crossing: Crossing, places: [Point], earlier: [Line]) -> Line {
+fn route(crossing: Crossing, places: [Point], width: F64, earlier: [Line]) -> Line {
   (upper, lower) = (places[crossing.upper], places[crossing.lower])
   others = places.filter(place => place != upper and place != lower)
   points = shortest_way(
     Point { x: upper.x, y: upper.y + token_height / 2.0 },
     Point { x: lower.x, y: lower.y - token_height / 2.0 },
-    others.flat_map(place => bends_round(place)),
+    others.flat_map(place => bends_round(place, width)),
     others.map(place => Obstacle { middle: place, reach: clearance }),
     earlier.flat_map(line => line.points),
   )
@@ -118,7 +151,7 @@ fn route(crossing: Crossing, places: [Point], earlier: [Line]) -> Line {
 }
 
 // These are off a stick's corners, in two lanes on each side.
-fn bends_round(place: Point) -> List<Point> {
+fn bends_round(place: Point, width: F64) -> List<Point> {
   (near, far) = (token_width / 2.0 + 8.0, token_width / 2.0 + 18.0)
   edge = token_height / 2.0 + 6.0
   bends = [-far, -near, near, far].flat_map(across => {

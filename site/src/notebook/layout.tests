@@ -3,7 +3,13 @@ import ../rules/roofs { Roof }
 import ../rules/round { Seed }
 
 fn expect_readable(pile: Pile, count: Size = 10) {
-  layout = Layout.of(pile, count)
+  for is_phone in [false, true] {
+    expect_laid_out(pile, Layout.of(pile, count, is_phone: is_phone))
+  }
+}
+
+fn expect_laid_out(pile: Pile, layout: Layout) {
+  (width, height) = (layout.paper.width, layout.paper.height)
   redrawn = Pile.of(layout.lines.map(line => line.crossing))
   for a, here in layout.places {
     expect token_width / 2.0 <= here.x <= width - token_width / 2.0
@@ -85,11 +91,12 @@ test "a line to a stick far below doesn't seem to end on one in between" {
   expect birch_on_alder.map(line => sticks_touched(layout, line)) == [[0, 1]]
 }
 
-// Where the sticks go depends only on how many are in each row and whether any are loose, so this
-// tries every line that can be drawn. Each bit of `breaks` starts a new row.
+// Where the sticks go depends only on how many are in each row and on the rows in the tray, of
+// which six or seven loose sticks make a second. So this tries every line that can be drawn. Each
+// bit of `breaks` starts a new row.
 test "there's a way between any two sticks, however the rows are filled" {
   set_time_limit(120s)
-  (used, part) = (each(2..=10), each(0..8))
+  (used, part, is_phone) = (each(2..=10), each(0..8), each(false, true))
   for breaks in 1..(1 << (used - 1)) {
     if breaks % 8 != part { continue }
     var crossings = List<Crossing>(), below = 0, start = 0
@@ -99,11 +106,11 @@ test "there's a way between any two sticks, however the rows are filled" {
     }
 
     pile = Pile.of(crossings)
-    for count in used..=min(used + 1, 10) {
-      layout = Layout.of(pile, count)
+    for count in [used, used + 1, used + 6, used + 7].filter(it => it <= 10) {
+      layout = Layout.of(pile, count, is_phone: is_phone)
       for upper in first_sticks(used) {
         for lower in first_sticks(used).filter(it => pile.rests_on(upper, it)) {
-          line = route(Crossing { upper, lower }, layout.places, [])
+          line = route(Crossing { upper, lower }, layout.places, layout.paper.width, [])
           expect sticks_touched(layout, line) == [lower, upper]
         }
       }
