@@ -16,8 +16,8 @@ pub view Controls() {
       if not play.remark.is_empty() { <p class="remark">{play.remark}</p> }
       <p class="guidance">{guidance()}</p>
       if play.job.spilled_by is some(pulled) {
-        <p class="hindsight">
-          "{name(pulled)}'s verdict was {in_full(verdict(play.round, pulled, []))}"
+        <p>
+          "At the head of the plan, {name(pulled)}'s verdict would have been {in_full(verdict(play.round, pulled, []))}"
         </p>
       }
       if play.phase == :cleared { <Awards/> }

@@ -49,7 +49,9 @@ test "a spill gives the stick's verdict, planned or not, and fixes the plan" {
   tab.press("ctrl+z")
   if each(false, true) { tab.reload() }
   expect tab.is_visible("Birch was still holding up Dogwood.")
-  expect tab.is_visible("Birch's verdict was Unsure. No card rules out Dogwood.")
+  expect tab.is_visible(
+    "At the head of the plan, Birch's verdict would have been Unsure. No card rules out Dogwood."
+  )
   expect order_in(tab) == ["Alder"] and tab.count(css(".planner button")) == 0
 }
 
@@ -57,7 +59,9 @@ test "a spill gives the verdict from the head of the plan, and not from the stic
   tab = open_marked_mill()
   plan(tab, ["Cedar", "Dogwood"])
   click_each(tab, ["Dismantle the nest", "Take Dogwood"])
-  expect tab.is_visible("Dogwood's verdict was Blocked. You've drawn Cedar on it.")
+  expect tab.is_visible(
+    "At the head of the plan, Dogwood's verdict would have been Blocked. You've drawn Cedar on it."
+  )
   expect plan_in(tab) == ["Cedar: Safe", "Dogwood: Safe"]
 }
 

@@ -38,7 +38,7 @@ pub view Help(on.close) {
     </ul>
     <h3>"Have your order checked"</h3>
     <p class="planning">
-      "Put sticks in order under \"Your plan\". Each is checked against those that would still be in the nest at its turn. It's Blocked if you've drawn one of them on it, and Unsure if no card that adds up rules one out. Check your sums means that the readings could add up another way, with one on it. Otherwise it's Safe, and with the scale away, \"Follow the plan\" takes it for you."
+      "Put sticks in order under \"Your plan\". Each is checked against those that would still be in the nest at its turn. It's Blocked if you've drawn one of them on it, and Unsure if one of them isn't ruled out by a card that adds up. Check your sums means that the readings could add up another way, with one on it. Otherwise it's Safe, and with the scale away, \"Follow the plan\" takes it for you."
     </p>
     <p class="planning">
       "Once every card adds up, try two sticks in both orders. If whichever goes first names the other, either could be on top, so those two are still in doubt."
