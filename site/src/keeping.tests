@@ -6,14 +6,23 @@ with test_tabs
 
 // With so few sticks, moves often name the same one.
 type FewSticks = Int where 0 <= it < 4
-type Move = choose(FewSticks) | switch_scale | draw(FewSticks, FewSticks) | clear | hint
+
+type Move =
+  | choose(FewSticks)
+  | switch_scale
+  | draw(FewSticks, FewSticks)
+  | clear
+  | hint
+  | plan(FewSticks)
+  | follow
 
 const forge = "/?roof=forge&nest=5"
 const other_forge = "/?roof=forge&nest=6"
 
 // All that the page shows of the round, including whether each stick would be lifted or taken.
 fn round_in(tab: BrowserTab) -> List<Text> {
-  tab.texts(css("[aria-current=true], .token, .words h2, .guidance, .awards .won, .reading"))
+  tab.texts(css(".step, .place, .follow:enabled"))
+    + tab.texts(css("[aria-current=true], .token, .words h2, .guidance, .awards .won, .reading"))
     + tab.texts(css(".stick.taken, .stick.fallen, .stick[aria-label^=Lift]"))
     + [tab.attribute(css(".diagram"), "aria-description") else ""]
 }
@@ -32,6 +41,11 @@ fn make(tab: BrowserTab, move: Move) {
     :draw(upper, lower) => for stick in [upper, lower] { tab.click("Draw {name(stick)}") }
     :clear => if tab.is_enabled("Clear") { tab.click("Clear") }
     :hint => tab.click("Hint")
+    :plan(stick) => if tab.is_enabled("Plan {name(stick)}") { tab.click("Plan {name(stick)}") }
+    :follow => {
+      click_if_there(tab, css(".follow:enabled"))
+      expect not tab.is_visible("The nest spilled")
+    }
   }
 }
 
@@ -69,7 +83,7 @@ test "two tabs and their reloads play just the round that one tab would" (steps:
         tabs[at] = open_tab("/")
       }
       :follow_link(agrees) => {
-        has_work = not is_over(lone) and lone.count(css(".reading, .line, .stick.taken")) > 0
+        has_work = not is_over(lone) and lone.count(css(".reading, .line, .step, .stick.taken")) > 0
         tab.visit(link)
         expect tab.is_visible("Leave this nest?") == has_work
         if has_work {
@@ -97,8 +111,8 @@ test "two tabs and their reloads play just the round that one tab would" (steps:
 
 // A tab that's frozen isn't told of a save, and nor is one that moves a moment after it.
 test "a tab that has missed a change catches up, and makes no move on what it was showing" {
-  missed = each(Move.choose(2), :hint, :switch_scale, :draw(1, 0))
-  move = each(Move.choose(0), :hint, :switch_scale, :draw(0, 1), :clear)
+  missed = each(Move.choose(2), :hint, :switch_scale, :draw(1, 0), :plan(1))
+  move = each(Move.choose(0), :hint, :switch_scale, :draw(0, 1), :clear, :plan(0))
   (tab, elsewhere) = (open_tab(forge), open_tab(forge, browser: "elsewhere"))
   for either in [tab, elsewhere] { make(either, :draw(3, 2)) }
   make(elsewhere, missed)
@@ -107,6 +121,21 @@ test "a tab that has missed a change catches up, and makes no move on what it wa
   make(tab, move)
   expect round_in(tab) == round_in(elsewhere) and tab.stored(:local, "round") == newest
   expect own_part(tab) == ([], ["0"], false)
+}
+
+test "a tab that has missed a change to the plan doesn't follow either plan" {
+  (tab, elsewhere) = (open_tab(forge), open_tab(forge, browser: "elsewhere"))
+  for either in [tab, elsewhere] {
+    for move in [Move.choose(2), :draw(3, 2), :plan(3), :switch_scale] { make(either, move) }
+  }
+
+  make(elsewhere, :plan(2))
+  tab.store(:local, "round", elsewhere.stored(:local, "round"), is_heard: false)
+  tab.click("Follow the plan")
+  expect tab.is_visible("4 sticks to go") and round_in(tab) == round_in(elsewhere)
+  second = open_tab("/")
+  tab.click("Follow the plan")
+  expect second.is_visible("2 sticks to go") and round_in(second) == round_in(tab)
 }
 
 test "a nest that's begun in one tab shows in another, and is played on from either" {

@@ -76,6 +76,7 @@ test "twins look the same at every step, until the round is over" {
   twins = Twins.open(Roof.all[each(0..8)])
   twins.click("Hint")
   twins.weigh()
+  for stick in twins.one.sticks() { twins.click("Plan {name(stick)}") }
   for step in ["Draw Alder", "Draw Birch", "Draw Cedar", "Draw Alder", "Hint"] { twins.click(step) }
   for tab in twins.tabs { tab.reload() }
   twins.click("Dismantle the nest")
@@ -113,6 +114,7 @@ test "twins are drawn the same, with different loads on the hook" {
   twins = Twins.open(:inn)
   expect twins.one.pile.load(5) != twins.other.pile.load(5)
   for step in ["Lift Fir", css("summary"), css(".sum:first-child"), "Hint"] { twins.click(step) }
+  for stick in ["Fir", "Alder"] { twins.click("Plan {stick}") }
   expect twins.tabs[0].count(css(".hooked.stick")) == 1 and twins.tabs[0].count(css(".sum")) == 2
   expect attributes(twins.tabs[0], "main") == attributes(twins.tabs[1], "main")
 }

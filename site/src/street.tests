@@ -71,7 +71,7 @@ fn leave(tab: BrowserTab, exit: Exit) {
 }
 
 test "however a nest is left, any work on it is kept until the player agrees to lose it" {
-  work = each("Lift Birch", "Draw Alder,Draw Birch", "Dismantle the nest,Take Alder")
+  work = each("Lift Birch", "Draw Alder,Draw Birch", "Dismantle the nest,Take Alder", "Plan Cedar")
   (tab, exit) = (open_tab("/"), each(Exit.all))
   for step in work.split(',') { tab.click(step) }
   kept = tab.stored(:local, "round")
@@ -87,7 +87,7 @@ test "however a nest is left, any work on it is kept until the player agrees to 
   tab.reload()
   expect tab.texts(css("[aria-current=true]"))
     == [if exit == :own_roof { "Bakery" } else { "Mill" }]
-  expect tab.count(css(".reading, .line, .taken")) == 0 and tab.address() == "/"
+  expect tab.count(css(".reading, .line, .step, .taken")) == 0 and tab.address() == "/"
 }
 
 test "a nest that's untouched or over is left with no question" {
