@@ -23,7 +23,6 @@ pub fn Plan.of(order: [Stick]) -> Plan {
 
   var made = Plan()
   for at, stick in order {
-    invariant every other: Stick { made.sticks.has(other) == order[..at].has(other) }
     invariant every plan: Plan {
       if plan.sticks == order { made.sticks == order[..at] }
     }
@@ -44,7 +43,6 @@ pub fn Plan.within(planned: [Stick], job: Job) -> Plan {
   }
 
   in_nest = planned.filter(stick => job.is_in_nest(stick))
-  prove if every stick in planned { job.is_in_nest(stick) } { in_nest == planned }
   Plan.of(in_nest)
 }
 

@@ -38,8 +38,6 @@ proof fn a_sketch_grows(
   require is_laid_over(next, pile, known[at].stick, real.load(known[at].stick))
   claim is_sketch_of(next, real, known[..at + 1], upper, lower)
 
-  prove real.allows(next.crossings)
-
   crossings_make_the_loads(next, real)
 }
 
