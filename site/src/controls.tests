@@ -38,6 +38,17 @@ test "following the plan stops at a stick that isn't Safe, and clears the nest o
   expect tab.count(css(".awards .won")) == 3 and tab.count(css("[aria-label=Mill] .won")) == 3
 }
 
+// Nothing really rests on Birch here, but the reading doesn't show that.
+test "following neither takes nor skips a stick that would only have come away by luck" {
+  tab = open_tab("/?roof=forge&nest=5")
+  click_each(tab, ["Lift Cedar", "Dogwood on Cedar"])
+  plan(tab, ["Dogwood", "Birch", "Cedar"])
+  click_each(tab, ["Dismantle the nest", "Follow the plan"])
+  expect plan_in(tab) == ["Birch: Unsure (Alder, Cedar)", "Cedar: Safe"]
+  tab.click("Take Birch")
+  expect plan_in(tab) == ["Cedar: Safe"] and tab.is_enabled("Follow the plan")
+}
+
 test "a spill gives the stick's verdict, planned or not, and fixes the plan" {
   tab = open_marked_mill()
   tab.click("Plan Alder")
