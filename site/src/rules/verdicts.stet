@@ -64,6 +64,47 @@ pub fn verdict(round: Round, stick: Stick, earlier: [Stick]) -> Verdict {
   if lurking.is_empty() { :safe } else { :check_sums(lurking) }
 }
 
+// The sticks that could fall if this one were taken now, as far as the player has worked out. A
+// verdict stops at the first kind of fault that it finds, but this has the rivals with any kind.
+pub fn could_fall(round: Round, stick: Stick) -> List<Stick> {
+  spec job = round.job
+
+  claim every other: Stick {
+    result.has(other)
+      == (job.is_in_nest(stick)
+        and is_rival(job, other, stick, [])
+        and (round.drawing.rests_on(other, stick)
+          or not is_ruled_out(round, other, stick)
+          or is_possible(job.weights(), job.readings, other, stick)))
+  }
+
+  // Whatever is drawn, it leaves out no stick that really would fall.
+  claim every upper: Stick {
+    if job.is_in_nest(upper) and job.hidden().pile.rests_on(upper, stick) { result.has(upper) }
+  }
+
+  if not round.job.is_in_nest(stick) { return [] }
+  (weights, readings, known) = (round.job.weights(), round.job.readings, clues_of(round.job))
+  prove gives(job.hidden(), weights, readings)
+  round.job.sticks().filter(rival => {
+    rival != stick
+      and round.job.is_in_nest(rival)
+      and (round.drawing.rests_on(rival, stick)
+        or not readings.any(card => rules_out(round, card, rival, stick))
+        or can_imagine(weights, readings, known, rival, stick))
+  })
+}
+
+// Nothing could fall just when the stick is Safe at the head of the plan.
+pub proof fn only_a_safe_stick_risks_nothing(round: Round, stick: Stick) {
+  require round.job.is_in_nest(stick)
+  claim could_fall(round, stick).is_empty() == (verdict(round, stick, []) is :safe)
+
+  (at_risk, named) = (could_fall(round, stick), verdict(round, stick, []).named())
+  if named.first() is some(rival) { prove at_risk.has(rival) }
+  if at_risk.first() is some(rival) { prove at_risk.has(rival) and not named.is_empty() }
+}
+
 fn rules_out(round: Round, card: Reading, rival: Stick, stick: Stick) -> Bool {
   load = round.drawing.load(card.stick)
   load.weight(round.job.weights()) == card.total
@@ -88,4 +129,10 @@ spec fn is_ruled_out(round: Round, rival: Stick, stick: Stick) -> Bool {
 pub proof fn verdicts_ignore_the_pile(one: Round, other: Round, stick: Stick, earlier: [Stick]) {
   require one.job.looks_like(other.job), one.drawing == other.drawing
   claim verdict(one, stick, earlier) == verdict(other, stick, earlier)
+}
+
+// Nor can the question that's asked before a stick is taken.
+pub proof fn questions_ignore_the_pile(one: Round, other: Round, stick: Stick) {
+  require one.job.looks_like(other.job), one.drawing == other.drawing
+  claim could_fall(one, stick) == could_fall(other, stick)
 }

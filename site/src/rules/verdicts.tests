@@ -47,6 +47,25 @@ test "a wrong sum that adds up doesn't make a stick Safe" {
   expect verdict(round, fir, [elm, gorse, alder, dogwood]) == :safe
 }
 
+test "what could fall goes by the notebook, and not by the real pile" {
+  // Nothing really rests on Cedar, and the reading shows that, but only once it has been marked.
+  expect could_fall(lifted_and_marked(:mill, 0, [dogwood], []), cedar)
+    == [alder, birch, dogwood, elm]
+  expect could_fall(lifted_and_marked(:mill, 0, [dogwood], [(cedar, dogwood)]), cedar) == []
+}
+
+test "a line that blocks a stick doesn't hide the others that could fall" {
+  round = lifted_and_marked(:mill, 0, [dogwood], [(cedar, dogwood), (elm, birch)])
+  expect verdict(round, birch, []) == :blocked([elm])
+  expect could_fall(round, birch) == [alder, cedar, dogwood, elm]
+}
+
+test "a stick that has been taken can neither fall nor bring one down" {
+  var round = Round(:mill, 0)
+  round.pull(cedar)
+  expect could_fall(round, cedar) == [] and could_fall(round, birch) == [alder, dogwood, elm]
+}
+
 // The ticket's words, with the perfect player's piles.
 fn slow_verdict(round: Round, known: Knowledge, stick: Stick, earlier: [Stick]) -> Verdict {
   var blocking = List<Stick>(), open = List<Stick>(), lurking = List<Stick>()
@@ -100,6 +119,13 @@ test "whatever is lifted, drawn and taken, each verdict is the one that a slow m
       expect verdict(round, stick, order[..gone])
         == slow_verdict(round, known, stick, order[..gone])
     }
+  }
+
+  // A rival could fall if it would keep the stick from being Safe even with all the others gone.
+  for stick in order.filter(it => round.job.is_in_nest(it)) {
+    expect could_fall(round, stick) == known.sticks.filter(rival => {
+      slow_verdict(round, known, stick, order.filter(it => it != rival)) is not :safe
+    })
   }
 }
 
