@@ -3,6 +3,7 @@ import widgets/dialog
 import widgets/shortcuts
 import widgets/toasts
 import widgets/tooltips
+import ./caution
 import ./controls { Controls }
 import ./help { Help }
 import ./notebook/notebook { Notebook }
@@ -34,7 +35,7 @@ claim before play.begin(_, _) {
 }
 
 // The round is saved only by a move, which first looks for another tab's.
-claim never uses Storage.set except [play.keep_round, progress.record]
+claim never uses Storage.set except [play.keep_round, progress.record, caution.switch_to]
 claim never uses play.keep_round except [play.make_move]
 
 type Command = undo | help

@@ -6,6 +6,9 @@
 .remark { font-weight: 600 }
 .remark + .guidance { color: var(--faint-ink); font-size: 0.875rem }
 
+/* It's beside the heading, where it makes the controls no taller. */
+.caution { float: right; align-items: center; min-height: 1.7rem; margin: 0 0 0 0.5rem; font-size: 0.875rem }
+
 .awards { display: flex; flex-wrap: wrap; gap: 0.35rem; margin: 0.5rem 0 0; padding: 0; list-style: none }
 .awards li { display: flex; align-items: center; gap: 0.3rem; margin: 0; padding: 0.15rem 0.6rem; border-radius: 1rem; font-size: 0.875rem }
 .awards li:not(.won) { color: var(--faint-ink); text-decoration: line-through }

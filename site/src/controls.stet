@@ -1,5 +1,6 @@
 // What to do next, and the buttons for it.
 import icons { Icon }
+import ./caution
 import ./links
 import ./play
 import ./rules/feathers { Feather, earned }
@@ -11,16 +12,19 @@ import ./woods { name, names }
 
 pub view Controls() {
   <div class="controls" tabindex="-1">
-    <div class="words" role="status">
-      <h2>{heading()}</h2>
-      if not play.remark.is_empty() { <p class="remark">{play.remark}</p> }
-      <p class="guidance">{guidance()}</p>
-      if play.job.spilled_by is some(pulled) {
-        <p>
-          "At the head of the plan, {name(pulled)}'s verdict would have been {in_full(verdict(play.round, pulled, []))}"
-        </p>
-      }
-      if play.phase == :cleared { <Awards/> }
+    <div>
+      if play.phase == :dismantling { <Caution/> }
+      <div class="words" role="status">
+        <h2>{heading()}</h2>
+        if not play.remark.is_empty() { <p class="remark">{play.remark}</p> }
+        <p class="guidance">{guidance()}</p>
+        if play.job.spilled_by is some(pulled) {
+          <p>
+            "At the head of the plan, {name(pulled)}'s verdict would have been {in_full(verdict(play.round, pulled, []))}"
+          </p>
+        }
+        if play.phase == :cleared { <Awards/> }
+      </div>
     </div>
     <div class="row">
       <Buttons/>
@@ -61,6 +65,18 @@ fn guidance() -> Text {
     :weighing => sweep.lesson(play.round)
     else => "Choose a stick that has nothing resting on it. Take care, since the moss may hide crossings that you haven't drawn."
   }
+}
+
+view Caution() {
+  <label class="caution">
+    <input
+      type="checkbox"
+      role="switch"
+      checked={caution.is_on}
+      on.change={caution.switch_to(checked)}
+    />
+    "Ask before a spill"
+  </label>
 }
 
 view Buttons() {

@@ -3,6 +3,7 @@ import router
 import storage
 import extra/undo
 import widgets/dialog
+import ./caution
 import ./links { linked_nest }
 import ./progress
 import ./rules/advice { advise }
@@ -16,7 +17,7 @@ import ./rules/roofs { Roof }
 import ./rules/round { Round, Seed, seed_count }
 import ./rules/save { Save }
 import ./rules/sticks { Stick }
-import ./rules/verdicts { verdict }
+import ./rules/verdicts { could_fall, verdict }
 import ./sweep
 import ./verdict_words { in_full }
 import ./woods { name, names }
@@ -35,6 +36,9 @@ var last_stored: Text? = none
 
 pub var round = saved_round()
 var history = undo.History<Notes>.new()
+
+// By this, an open question notices another tab's change, even one that has since been undone.
+var times_replaced = 0
 
 // The reading that's on the dial.
 pub var hooked: Reading? = none
@@ -87,6 +91,7 @@ fn take_up_saved_round() {
 
 fn show(take next: Round) {
   @round = next
+  @times_replaced += 1
   @history.clear()
   @hooked = none
   @remark = ""
@@ -151,7 +156,7 @@ pub action climb(roof: Roof) {
 pub fn choose(stick: Stick) {
   make_move(() => match @phase {
     :weighing => lift(stick)
-    :dismantling => pull(stick)
+    :dismantling => pull_or_ask(stick)
     :cleared | :spilled => return
   })
 }
@@ -168,6 +173,35 @@ fn lift(stick: Stick) {
   burden = reading.total - @weights[stick]
   @remark = "The scale reads {reading.total} oz. {name(stick)} weighs {@weights[stick]}, so "
     + if burden == 0 { "nothing rests on it." } else { "{burden} oz came up with it." }
+}
+
+// This goes by what could fall, since to ask only before a real spill would give away the pile.
+fn pull_or_ask(stick: Stick) {
+  if not caution.is_called_for() { return pull(stick) }
+  at_risk = could_fall(@round, stick)
+  if at_risk.is_empty() { pull(stick) } else { ask_to_pull(stick, at_risk) }
+}
+
+action ask_to_pull(stick: Stick, at_risk: List<Stick>) {
+  skip if running
+
+  when_asked = copy @times_replaced
+  if not await agrees_to_take(stick, at_risk) { return }
+  make_move(() => if @times_replaced == when_asked { pull(stick) })
+  if @times_replaced != when_asked {
+    @remark = "Another tab has changed the round, so nothing was taken here."
+  }
+}
+
+// A destructive question starts with the focus on "Not yet", so a stray Enter takes nothing.
+fn agrees_to_take(stick: Stick, at_risk: [Stick]) -> Bool {
+  await dialog.confirm(
+    "Take {name(stick)}?",
+    detail: "{names(at_risk)} could fall, going by your notebook.",
+    accept: "Take it",
+    decline: "Not yet",
+    is_destructive: true,
+  )
 }
 
 fn pull(stick: Stick) {

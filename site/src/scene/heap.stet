@@ -92,7 +92,7 @@ view StickButton(stick: Stick) {
     aria-label="{@verb} {name(stick)}"
     aria-description="{weight} oz{if @has_ribbon { ", with a ribbon" } else { "" }}{planned}"
     on.click={play.choose(stick)}
-    on.keydown.enter={play.choose(stick)}
+    on.keydown.enter.prevent={play.choose(stick)}
     on.keydown.space.prevent={play.choose(stick)}
   >
     <Branch stick={stick} weight={weight} has_ribbon={@has_ribbon}/>

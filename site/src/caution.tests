@@ -1,0 +1,122 @@
+// "Ask before a spill". Its tests with several tabs are in keeping.tests.
+import test_tabs { BrowserTab, css, open_tab }
+import ./notebook/planner { click_each, open_marked_mill, order_in, plan }
+
+with test_tabs
+
+pub const switch = "Ask before a spill"
+
+// The open question's title and detail, or nothing.
+pub fn question_in(tab: BrowserTab) -> List<Text> { tab.texts(css("dialog h2, dialog h2 + p")) }
+
+pub fn question(stick: Str, at_risk: Str) -> List<Text> {
+  ["Take {stick}?", "{at_risk} could fall, going by your notebook."]
+}
+
+fn open_marked_bakery() -> BrowserTab {
+  tab = open_tab("/?roof=bakery&nest=15")
+  click_each(tab, ["Lift Birch", "Alder on Birch", "Dismantle the nest", switch])
+  tab
+}
+
+test "the switch comes with the scale away, and while it's off nothing is asked" {
+  tab = open_tab("/?roof=bakery&nest=15")
+  expect not tab.is_visible(switch)
+  tab.click("Dismantle the nest")
+  expect tab.is_visible(switch) and not tab.is_checked(switch)
+  if each(false, true) { click_each(tab, [switch, switch]) }
+  tab.click("Take Cedar")
+  expect question_in(tab) == [] and tab.is_visible("Cedar was still holding up Alder and Birch.")
+}
+
+test "Not yet, Escape and Enter cost nothing, and Safe sticks come away at once" {
+  tab = open_marked_bakery()
+  (shown, kept) = (tab.screen(), tab.stored(:local, "round"))
+  for key in [none, some("escape"), some("enter")] {
+    tab.click("Take Birch")
+    expect question_in(tab) == question("Birch", "Alder")
+    if key is some(pressed) { tab.press(pressed) } else { tab.click("Not yet") }
+    expect tab.is_visible("3 sticks to go") and tab.is_visible("Back to the scale")
+    expect tab.screen() == shown and tab.stored(:local, "round") == kept
+  }
+
+  for stick in ["Alder", "Birch", "Cedar"] {
+    tab.click("Take {stick}")
+    expect question_in(tab) == []
+  }
+
+  expect tab.count(css(".awards .won")) == 3
+}
+
+test "Take it spills the nest just as choosing the stick would have" {
+  tab = open_marked_mill()
+  click_each(tab, ["Dismantle the nest", switch, "Take Alder"])
+  expect question_in(tab) == question("Alder", "Birch, Cedar and Dogwood")
+  tab.click("Take it")
+  if each(false, true) { tab.reload() }
+  expect tab.is_visible("Alder was still holding up Birch, Cedar and Dogwood.")
+  expect tab.has_text(css(".words"), "Alder's verdict would have been Blocked.")
+}
+
+// Nothing really rests on Alder, or on Cedar once Birch has gone.
+test "a stick that would only come away by luck is asked about too, and the last one isn't" {
+  tab = open_tab("/")
+  click_each(tab, ["Dismantle the nest", switch, "Take Alder"])
+  expect question_in(tab) == question("Alder", "Birch and Cedar")
+  tab.click("Take it")
+  expect tab.texts(css(".remark")) == ["Alder came away cleanly."]
+  click_each(tab, ["Take Birch", "Take it", "Take Cedar"])
+  expect tab.is_visible("You moved 3 sticks with 0 lifts.")
+}
+
+test "following never asks, and Not yet leaves the plan and Undo alone" {
+  tab = open_marked_mill()
+  plan(tab, ["Cedar", "Birch", "Dogwood", "Alder", "Elm"])
+  click_each(tab, ["Dismantle the nest", switch, "Follow the plan"])
+  expect question_in(tab) == [] and tab.has_text(css(".remark"), "Birch stopped the plan.")
+
+  // Alder is Safe in its own place, but not at the head of the plan.
+  tab.click("Take Alder")
+  expect question_in(tab) == question("Alder", "Birch and Dogwood")
+  tab.press("ctrl+z")
+  tab.click("Not yet")
+  expect tab.is_visible("4 sticks to go") and order_in(tab) == ["Birch", "Dogwood", "Alder", "Elm"]
+  tab.click("Undo")
+  expect order_in(tab) == ["Birch", "Dogwood", "Alder"] and tab.is_checked(switch)
+}
+
+test "lifting never asks, a reload takes nothing, and the switch outlasts the nest" {
+  tab = open_tab("/?roof=forge&nest=5")
+  click_each(tab, ["Dismantle the nest", switch, "Back to the scale", "Lift Cedar"])
+  expect question_in(tab) == [] and tab.texts(css(".total")) == ["25"]
+  click_each(tab, ["Dogwood on Cedar", "Dismantle the nest", "Take Cedar"])
+  expect question_in(tab) == question("Cedar", "Dogwood")
+  tab.reload()
+  expect question_in(tab) == [] and tab.is_visible("4 sticks to go")
+  tab.click("Back to the scale")
+  expect tab.is_visible("1 lift left")
+  click_each(tab, ["Mill", "Leave", "Dismantle the nest"])
+  expect tab.is_checked(switch)
+  tab.click("Bakery")
+  expect question_in(tab) == [] and tab.texts(css("[aria-current=true]")) == ["Bakery"]
+}
+
+test "the key that chooses a stick doesn't answer the question, and the keys alone can" {
+  tab = open_marked_bakery()
+  tab.press_in("Take Birch", each("enter", "space"))
+  expect question_in(tab) == question("Birch", "Alder") and tab.is_focused("Not yet")
+
+  // Measuring moves this test to Chromium, where a key also presses the button that gets the focus.
+  expect tab.bounding_box("Not yet").y > 0.0
+  tab.press("enter")
+  expect question_in(tab) == [] and tab.is_focused("Take Birch")
+  for key in ["enter", "tab", "enter"] { tab.press(key) }
+  expect tab.is_visible("Birch was still holding up Alder.")
+}
+
+test "where the browser can't save, the switch still works" {
+  tab = open_tab("/")
+  tab.set_storage_full(true)
+  click_each(tab, ["Dismantle the nest", switch, "Take Cedar", "Not yet", "Take Cedar"])
+  expect question_in(tab) == question("Cedar", "Alder and Birch")
+}
