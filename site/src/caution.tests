@@ -114,6 +114,23 @@ test "the key that chooses a stick doesn't answer the question, and the keys alo
   expect tab.is_visible("Birch was still holding up Alder.")
 }
 
+test "Take it opens clear of the sticks, so a double tap on one doesn't answer it" {
+  (width, height) = each((390, 620), (390, 800), (320, 520), (844, 390), (1280, 800))
+  tab = open_tab("/?roof=castle&nest=5")
+  tab.resize(width, height)
+  click_each(tab, ["Dismantle the nest", switch])
+  tab.scroll_by(css(".controls"), 0.0, -5000.0)
+  tab.hover(css("[aria-label='Take Gorse'] .tag > text", text: "32"))
+  for _ in 0..2 {
+    tab.pointer_down()
+    tab.pointer_up()
+  }
+
+  expect question_in(tab).first() == "Take Gorse?"
+  button = tab.bounding_box("Take it")
+  expect not tab.bounding_boxes(css(".stick")).any(it => it.overlaps(button))
+}
+
 test "where the browser can't save, the switch still works" {
   tab = open_tab("/")
   tab.set_storage_full(true)
