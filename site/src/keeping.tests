@@ -1,5 +1,6 @@
 // The browser has one round, which every tab shows, and which outlasts a reload.
 import test_tabs { BrowserTab, css, open_tab }
+import ./caution { question, question_in, switch }
 import ./woods { name }
 
 with test_tabs
@@ -268,6 +269,108 @@ test "a link doesn't begin its nest again if a second tab got there first" {
   kept = second.stored(:local, "round")
   first.click("Leave")
   expect not first.is_visible("Leave this nest?") and first.stored(:local, "round") == kept
+}
+
+// Cedar isn't Safe in these, since Dogwood is marked on it.
+fn careful_tabs() -> (BrowserTab, BrowserTab) {
+  (first, second) = (open_tab(forge), open_tab(forge))
+  for step in ["Lift Cedar", "Dogwood on Cedar", "Dismantle the nest", switch] { first.click(step) }
+  (first, second)
+}
+
+test "every tab shows the switch, and Take it takes nothing once another has taken a stick" {
+  (first, second) = careful_tabs()
+  expect second.is_checked(switch)
+  first.click("Take Cedar")
+  second.click("Take Dogwood")
+  first.click("Take it")
+  for tab in [first, second] {
+    expect tab.is_visible("3 sticks to go")
+    expect tab.texts(css(".tag text")) == ["A", "2", "B", "6", "C", "9"]
+  }
+
+  expect first.is_visible("Another tab has changed the round, so nothing was taken here.")
+}
+
+test "Take it takes nothing after any change by another tab, even one that it undid" {
+  (first, second) = careful_tabs()
+  first.click("Take Cedar")
+  steps = each("Hint", "Back to the scale", "Plan Birch,Undo", "Mill,Leave,Dismantle the nest")
+  for step in steps.split(',') { second.click(step) }
+  (kept, shown) = (second.stored(:local, "round"), round_in(second))
+  first.click("Take it")
+  expect first.stored(:local, "round") == kept and round_in(first) == shown
+}
+
+test "Take it takes nothing after a change that its tab hadn't heard of" {
+  (tab, elsewhere) = (careful_tabs().0, open_tab(forge, browser: "elsewhere"))
+  tab.click("Take Cedar")
+  elsewhere.click("Dismantle the nest")
+  tab.store(:local, "round", elsewhere.stored(:local, "round"), is_heard: false)
+  tab.click("Take it")
+  expect round_in(tab) == round_in(elsewhere)
+}
+
+test "turning the switch in another tab doesn't change the round, so Undo and a question stand" {
+  (first, second) = careful_tabs()
+  first.click("Take Cedar")
+  second.click(switch)
+  if each(false, true) {
+    first.click("Take it")
+    expect second.is_visible("Cedar was still holding up Dogwood.")
+  } else {
+    first.click("Not yet")
+    expect first.is_enabled("Undo") and not first.is_checked(switch)
+  }
+}
+
+test "a tab that has missed a turn of the switch asks, whichever way it was turned" {
+  tab = careful_tabs().0
+  is_turned_on = each(false, true)
+  if is_turned_on { tab.click(switch) }
+  tab.store(:local, "asks_first", "{is_turned_on}", is_heard: false)
+  tab.click("Take Cedar")
+  expect question_in(tab) == question("Cedar", "Dogwood")
+  tab.click("Not yet")
+  expect tab.is_checked(switch) == is_turned_on
+}
+
+type Answer = take_it | not_yet | escape | enter | reload
+type CarefulSteps = List<(Bool, Move, Answer)> where it.size <= 8
+
+// The lone tab has the switch off, and leaves out each stick that the others didn't agree to take.
+test "with the switch on, only Take it spills the nest, and any other answer changes nothing" (
+  steps: CarefulSteps,
+) {
+  set_time_limit(120s)
+  lone = open_tab(forge, browser: "lone")
+  for step in ["Lift Cedar", "Dogwood on Cedar", "Dismantle the nest"] { lone.click(step) }
+  (first, second) = careful_tabs()
+  for (is_second, move, answer) in steps {
+    if is_over(lone) { break }
+    tab = if is_second { second } else { first }
+    (shown, kept) = (tab.screen(), tab.stored(:local, "round"))
+    make(tab, move)
+    expect not tab.is_visible("The nest spilled")
+    is_asked = not question_in(tab).is_empty()
+    if is_asked {
+      expect move is :choose(stick) and question_in(tab)[0] == "Take {name(stick)}?"
+      match answer {
+        :take_it => tab.click("Take it")
+        :not_yet => tab.click("Not yet")
+        :escape | :enter => tab.press(answer.name)
+        :reload => tab.reload()
+      }
+    }
+
+    if is_asked and answer != :take_it {
+      expect tab.stored(:local, "round") == kept and (answer == :reload or tab.screen() == shown)
+    } else {
+      make(lone, move)
+    }
+
+    expect round_in(first) == round_in(lone) and round_in(second) == round_in(lone)
+  }
 }
 
 test "where the browser can't save, each tab plays on by itself" {

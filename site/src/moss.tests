@@ -2,6 +2,7 @@
 // which are two nests with the same weights and ribbons and different piles. As long as no reading
 // or spill tells them apart, nothing else on the page may either.
 import test_tabs { BrowserTab, css, open_tab }
+import ./caution { switch }
 import ./rules/builder { build }
 import ./rules/nest { Nest }
 import ./rules/roofs { Roof }
@@ -95,6 +96,24 @@ test "twins look the same at every step, until the round is over" {
   }
 
   expect twins.tabs[0].screen() != twins.tabs[1].screen()
+}
+
+test "twins ask the same questions before a spill" {
+  set_time_limit(120s)
+  twins = Twins.open(Roof.all[each(0..8)])
+  if each(false, true) { twins.weigh() }
+  for step in ["Dismantle the nest", switch] { twins.click(step) }
+  order = twins.safe_in_both()
+
+  // The sticks that would spill either twin come first, while all that's on them is still there.
+  for stick in twins.one.sticks().filter(it => not order.has(it)) + order {
+    twins.click("Take {name(stick)}")
+    if twins.tabs[0].is_visible("Take {name(stick)}?") {
+      twins.click(if order.has(stick) { "Take it" } else { "Not yet" })
+    }
+  }
+
+  expect not twins.tabs[0].is_visible("The nest spilled")
 }
 
 const unspoken = ["class", "style", "transform", "d", "x", "y", "fill", "aria-description"]
