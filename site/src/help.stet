@@ -43,6 +43,10 @@ pub view Help(on.close) {
     <p class="planning">
       "Once every card adds up, try two sticks in both orders. If whichever goes first names the other, either could be on top, so those two are still in doubt."
     </p>
+    <h3>"Catch a slip"</h3>
+    <p class="slips">
+      "With the scale away, turn on \"Ask before a spill\". A stick that would be Safe at the head of your plan still comes away at once. Choosing any other asks first, and names the sticks that could fall. That goes by your notebook, and can't see under the moss. It costs no feather."
+    </p>
     <footer><button class="primary" on.click={on.close()}>"Back to the roof"</button></footer>
   </dialog.Dialog>
 }

@@ -24,6 +24,12 @@ test "the help explains the plan, and how it shows a doubt" {
     == "Once every card adds up, try two sticks in both orders. If whichever goes first names the other, either could be on top, so those two are still in doubt."
 }
 
+test "the help mentions the switch" {
+  tab = open_tab("/")
+  tab.click("How to play")
+  expect tab.has_text(css(".help .slips"), "Ask before a spill")
+}
+
 fn dismantle(tab: BrowserTab, order: [Str]) {
   tab.click("Dismantle the nest")
   for stick in order { tab.click("Take {stick}") }
