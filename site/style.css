@@ -25,7 +25,7 @@ h2 { font-size: 1.35rem }
 
 /* The scene is as wide as it can be while its controls still fit in the window. */
 main { display: grid; grid-template-columns: clamp(24rem, 100vh - 15rem, 50%) minmax(0, 1fr); gap: 1.25rem; align-items: start }
-main > section { overflow: hidden; border-radius: 16px; background: var(--paper); box-shadow: 0 1px 2px #4a322026, 0 8px 24px #4a32201a }
+main > section { overflow: clip; border-radius: 16px; background: var(--paper); box-shadow: 0 1px 2px #4a322026, 0 8px 24px #4a32201a }
 
 .rooftop { position: sticky; top: 0.8rem }
 .scene { display: block; width: 100%; user-select: none; -webkit-tap-highlight-color: transparent }

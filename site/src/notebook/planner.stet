@@ -24,17 +24,21 @@ pub view Planner() {
   })
 
   <section class="planner" aria-label="Your plan" tabindex="-1">
-    <h2>"Your plan"</h2>
+    // This is above the list, and stays in the window as the list grows and the page scrolls.
+    <div class="top">
+      <h2>"Your plan"</h2>
+      if not play.job.is_over() {
+        <div class="picks">
+          for stick in play.job.sticks() { <Pick stick={stick}/> }
+        </div>
+      }
+    </div>
     if play.job.is_over() {
       if @steps.is_empty() { <p class="how">"No stick is left in it."</p> }
       <ul class="steps" aria-label="Planned sticks">
         for step in @steps { <li><Row step={step}/></li> }
       </ul>
     } else {
-      // These are above the list, so that they stay put as it grows.
-      <div class="picks">
-        for stick in play.job.sticks() { <Pick stick={stick}/> }
-      </div>
       <p class="how">"Choose sticks in the order that you'll take them. Move one by its handle."</p>
       <Sortable
         class="steps"
@@ -58,14 +62,19 @@ view Pick(stick: Stick) {
     aria-label="Plan {name(stick)}"
     aria-pressed={is_planned}
     disabled={not play.job.is_in_nest(stick)}
-    on.click={play.replan(plan => if is_planned { plan.remove(stick) } else { plan.add(stick) })}
+    on.click={if is_planned { play.replan(plan => plan.remove(stick)) } else { add(stick) }}
   >
     <b style.background-color={wood(stick).color}>{wood(stick).letter}</b>
   </button>
 }
 
+fn add(stick: Stick) {
+  play.replan(plan => plan.add(stick))
+  Window.scroll_into_view("step-{stick}")
+}
+
 view Row(step: Step) {
-  <div class="step">
+  <div class="step" id="step-{step.stick}">
     <b class="position" style.background-color={wood(step.stick).color}>"{step.place}"</b>
     <p>
       <strong>{name(step.stick)}</strong>

@@ -1,4 +1,4 @@
-import test_tabs { BrowserTab, css, open_tab }
+import test_tabs { BoundingBox, BrowserTab, css, open_tab }
 import ../woods { Wood }
 
 with test_tabs
@@ -134,6 +134,41 @@ test "a mouse or a finger moves a stick" {
   expect order_in(tab) == ["Cedar", "Alder", "Birch"]
   tab.click("Undo")
   expect order_in(tab) == ["Alder", "Birch", "Cedar"]
+}
+
+pub fn is_on_screen(box: BoundingBox, width: Int, height: Int) -> Bool {
+  box.x >= 0.0
+    and box.x + box.width <= F64(width)
+    and box.y >= 0.0
+    and box.y + box.height <= F64(height)
+}
+
+// The stick's row can be read, and the picks are there for the next one.
+fn expect_row_and_picks(tab: BrowserTab, stick: Str, width: Int, height: Int) {
+  (row, picks) =
+    (tab.bounding_box(css(".steps > li:last-of-type")), tab.bounding_box(css(".picks")))
+  expect order_in(tab).last() == stick and not row.overlaps(picks)
+  expect is_on_screen(row, width, height) and is_on_screen(picks, width, height)
+}
+
+test "on a laptop, a stick's verdict can be read as soon as it's planned" {
+  tab = open_marked_mill()
+  tab.resize(1280, 800)
+  for stick in ["Cedar", "Birch", "Dogwood", "Alder", "Elm"] {
+    tab.click("Plan {stick}")
+    expect_row_and_picks(tab, stick, 1280, 800)
+  }
+}
+
+test "a plan that outgrows the window still shows its newest verdict, and the picks" {
+  set_time_limit(120s)
+  (width, height) = each((1280, 500), (390, 620))
+  tab = open_tab("/?roof=castle&nest=5")
+  tab.resize(width, height)
+  for wood in Wood.all {
+    tab.click("Plan {wood.title}")
+    expect_row_and_picks(tab, wood.title, width, height)
+  }
 }
 
 test "the plan shows in every tab, is work to lose, and Undo never returns a taken stick" {
