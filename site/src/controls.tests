@@ -1,7 +1,8 @@
 // Taking a nest apart with a plan.
 import test_tabs { BrowserTab, css, open_blank_tab, open_tab }
+import ./caution { switch }
 import ./notebook/planner {
-  click_each, nudge, open_marked_mill, open_misread_inn, order_in, plan, plan_in,
+  click_each, is_on_screen, nudge, open_marked_mill, open_misread_inn, order_in, plan, plan_in,
 }
 import ./rules/roofs { Roof }
 import ./woods { Wood }
@@ -114,12 +115,8 @@ fn expect_clear_tags(tab: BrowserTab, count: Int) {
       and not others.any(it => it.overlaps(number))
   }
 
-  for box in numbers + others + [tab.bounding_box("Follow the plan")] {
-    expect box.x >= 0.0
-      and box.x + box.width <= 390.0
-      and box.y >= 0.0
-      and box.y + box.height <= 800.0
-  }
+  controls = [tab.bounding_box("Follow the plan"), tab.bounding_box(css(".caution"))]
+  for box in numbers + others + controls { expect is_on_screen(box, 390, 800) }
 }
 
 fn open_phone(address: Str) -> BrowserTab {
@@ -153,6 +150,24 @@ test "the largest nest is planned by finger, and its tags and the button fit a p
   expect_clear_tags(tab, 10)
   tab.tap("Follow the plan")
   expect tab.is_visible("You moved 10 sticks with 5 lifts.")
+}
+
+test "on a phone, an Undo is on the screen with the plan's first stick" {
+  set_time_limit(120s)
+  (tab, undo) = (open_phone("/?roof=castle&nest=5"), "Undo the last change")
+  expect tab.is_disabled(undo)
+  for stick in ["Alder", "Fir", "Gorse", "Birch", "Hazel"] { tab.tap("Lift {stick}") }
+  order: List<Text> = Wood.all.map(it => "{it.title}")
+  for stick in order { tab.tap("Plan {stick}") }
+  (button, first) = (tab.bounding_box(undo), tab.bounding_box(css(".steps > li:first-of-type")))
+  expect is_on_screen(button, 390, 800) and is_on_screen(first, 390, 800)
+  expect not tab.bounding_box(css(".planner .top")).overlaps(first)
+  tab.tap(undo)
+  expect order_in(tab) == order[..9]
+
+  for step in ["Plan Juniper", "Dismantle the nest", switch] { tab.tap(step) }
+  tab.scroll_by(css(".controls"), 0.0, -5000.0)
+  expect_clear_tags(tab, 10)
 }
 
 test "on every roof, the longest verdicts and the numbered tags can be read on a phone" {

@@ -28,6 +28,14 @@ pub view Planner() {
     <div class="top">
       <h2>"Your plan"</h2>
       if not play.job.is_over() {
+        <button
+          class="ghost small"
+          aria-label="Undo the last change"
+          disabled={not play.can_undo}
+          on.click={play.undo_notes()}
+        >
+          "Undo"
+        </button>
         <div class="picks">
           for stick in play.job.sticks() { <Pick stick={stick}/> }
         </div>
