@@ -14,6 +14,7 @@ import ./rules/builder { build }
 import ./rules/job { Job }
 import ./rules/round { Round }
 import ./rules/save { Save }
+import ./rules/verdicts { could_fall }
 import ./scene/scene { Scene }
 import ./street { Street }
 
@@ -32,6 +33,16 @@ claim never uses Round.new except [play.begin, Save.replayed]
 
 claim before play.begin(_, _) {
   Round.has_work_to_lose returned false or dialog.confirm returned true
+}
+
+// With the switch on, a stick is taken by hand only if nothing could fall, or if the player has
+// just agreed to take that very stick. Following the plan never spills the nest.
+claim never uses Job.pull except [play.pull, play.follow_plan, Save.replayed]
+
+claim before play.pull(stick) {
+  caution.is_called_for returned false
+    or could_fall(_, stick) returned []
+    or play.agrees_to_take(stick, _) returned true
 }
 
 // The round is saved only by a move, which first looks for another tab's.

@@ -195,6 +195,8 @@ action ask_to_pull(stick: Stick, at_risk: List<Stick>) {
 
 // A destructive question starts with the focus on "Not yet", so a stray Enter takes nothing.
 fn agrees_to_take(stick: Stick, at_risk: [Stick]) -> Bool {
+  claim if result { dialog.confirm returned true }
+
   await dialog.confirm(
     "Take {name(stick)}?",
     detail: "{names(at_risk)} could fall, going by your notebook.",
