@@ -87,7 +87,10 @@ view Page() {
       <Notebook/>
     </main>
     if @shows_help { <Help on.close={@shows_help = false}/> }
-    <dialog.ConfirmDialog/>
+    // A press that doesn't answer the question mustn't move the focus from "Not yet".
+    <div on.mousedown={if play.is_asking { event.prevent_default() }}>
+      <dialog.ConfirmDialog/>
+    </div>
     <toasts.ToastList/>
     <tooltips.Tooltips/>
   </div>

@@ -114,6 +114,24 @@ test "the key that chooses a stick doesn't answer the question, and the keys alo
   expect tab.is_visible("Birch was still holding up Alder.")
 }
 
+test "a stray Enter still means Not yet after a press that didn't answer" {
+  tab = open_marked_bakery()
+  tab.click("Take Birch")
+  tab.point_at(each("Take it", css("dialog h2")), 10.0, 10.0)
+  tab.pointer_down()
+  tab.point_at(css("dialog h2"), 10.0, 10.0)
+  tab.pointer_up()
+  expect tab.bounding_box("Not yet").y > 0.0 and tab.is_focused("Not yet")
+  tab.press("enter")
+  expect question_in(tab) == [] and tab.is_visible("3 sticks to go")
+}
+
+test "a finger answers the question" {
+  tab = open_marked_bakery()
+  for step in ["Take Birch", "Not yet", "Take Cedar", "Take it"] { tab.tap(step) }
+  expect tab.is_visible("Cedar was still holding up Alder and Birch.")
+}
+
 test "Take it opens clear of the sticks, so a double tap on one doesn't answer it" {
   (width, height) = each((390, 620), (390, 800), (320, 520), (844, 390), (1280, 800))
   tab = open_tab("/?roof=castle&nest=5")

@@ -37,6 +37,9 @@ var last_stored: Text? = none
 pub var round = saved_round()
 var history = undo.History<Notes>.new()
 
+// Whether the question before a spill is open.
+pub var is_asking = false
+
 // By this, an open question notices another tab's change, even one that has since been undone.
 var times_replaced = 0
 
@@ -186,7 +189,10 @@ action ask_to_pull(stick: Stick, at_risk: List<Stick>) {
   skip if running
 
   when_asked = copy @times_replaced
-  if not await agrees_to_take(stick, at_risk) { return }
+  @is_asking = true
+  is_agreed = await agrees_to_take(stick, at_risk)
+  @is_asking = false
+  if not is_agreed { return }
   make_move(() => if @times_replaced == when_asked { pull(stick) })
   if @times_replaced != when_asked {
     @remark = "Another tab has changed the round, so nothing was taken here."
