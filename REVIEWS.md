@@ -58,3 +58,68 @@ with the switch on, only "Take it" spilled a nest. I also compared the hints wit
 - **A link gives a spilled nest back.** Spill Mill 0, see its pile, press "Try another nest", and open
   the link again. It's a new round, with every lift and no hint counted. README.md says that a spill
   ends the nest.
+
+## 2027-01-09, a second look, of cb00797
+
+The code is the same as above, and I looked where that review didn't. In Chromium, on the release
+build, I tried a zoomed phone, short windows, a finger on the drawing's lines, high contrast, dark
+mode, other keyboard layouts, plain HTTP, and shortcuts while a dialog is open. The zoom was set
+through DevTools, and the touches were emulated. These found nothing wrong:
+
+- No stick's margin covers another's tag, number or ribbon, and the moss hides no ribbon.
+- Back doesn't restore an old setting of the switch. The slowest of 600 large nests opened in 41 ms.
+- In about 1,700 random changes to the plan, many cut into by Undo, a resize or another tab, both
+  tabs showed the saved plan and nothing spilled.
+- In 240,000 rounds that began with random lifts and then did as the hints said, no hint spilled a
+  nest or said to trust to luck with a lift left. Laying out 400,000 random drawings never panicked.
+
+### Bugs, worst first
+
+They're numbered on from those above, which are still open.
+
+5. **On a zoomed phone, the question loses its title, and "Take it" lands under the finger.**
+   - Input: at 390 by 800, in Castle 5, dismantle, and turn the switch on. Zoom to twice the size,
+     as a player might since the tags are small, and pan to the page's top right. Tap the middle of
+     Fir's tag, and tap the same spot 0.6 seconds later.
+   - Right: "Take Fir?" can be read, since it's how a player learns that they touched the wrong tag.
+     README.md says that on an upright phone "Take it" opens clear of the sticks.
+   - Seen: the first tap makes the view jump down by a whole screen. "Take Fir?" and some of the
+     names are off its left edge, and "Take it" is just where Fir's tag was. The second tap spills
+     the nest. One after 0.3 seconds is ignored.
+
+6. **A phone that's zoomed in on the drawing can't get out of it by touch.**
+   - Input: at 667 by 331, in Mill 0, scroll to the drawing. Zoom to 1.6 times, and pan from its edge
+     until it fills the screen. Swipe on the blank paper, and pinch to zoom out.
+   - Right: the page pans or zooms out, as it does over the nest.
+   - Seen: neither a swipe in any direction nor a pinch moves anything, so the rest of the page is
+     out of reach. Even unzoomed, a swipe that starts on the blank paper doesn't scroll, and at this
+     size the paper is 283 of the window's 331 pixels.
+
+7. **In a short, wide window, the nest's buttons are pinned below the window's edge.**
+   - Input: at 915 by 412, a large phone on its side, in Castle 5, lift Alder, Fir, Gorse, Birch and
+     Hazel. Plan all ten sticks, dismantle, and scroll down from the top to "Follow the plan".
+   - Right: the buttons are just under the nest, so a short scroll shows them.
+   - Seen: the nest stays put while the notebook goes by. "Follow the plan" comes into view only
+     after 1,370 of the page's 1,477 pixels of scrolling. "Dismantle the nest", "Hint" and the remark
+     on the last move are held off the screen too. It's the same with a mouse at 1093 by 500, which
+     is a small laptop at 125% zoom. At 1280 by 585 the buttons show.
+
+8. **A finger can't rub out the lines of a drawing that's six sticks tall.**
+   - Input: at 390 by 800, in School 0, draw Birch on Alder, Cedar on Birch, and so on up to Fir on
+     Elm. Tap a line.
+   - Right: the line goes. The caption says "Click a line to erase it", and so does README.md.
+   - Seen: the tap chooses a stick, as in "Birch rests on…". I tapped each pixel down all five lines,
+     and 75 of the 78 taps did that. Two of the lines had no pixel that worked. Choosing a line's two
+     sticks is the way round. No drawing made from the cards alone, in 300 nests, had such a line.
+
+9. **Undo can do nothing that shows.**
+   - Input: in Mill 0, lift Alder, and mark Dogwood, Cedar and Birch on it, in that order. Open "1 way
+     to make 20", press the sum, which already shows as chosen, and press "Undo".
+   - Right: the sum changed nothing, so Undo takes back the last change, and unmarks Birch.
+   - Seen: the drawing and the card stay as they were. It takes a second Undo. Nothing is lost.
+
+### Gaps, for the owner to decide
+
+- **High contrast hides which feathers are won.** With forced colors, light or dark, the Bakery with
+  three feathers looks just like a roof with none. In the dark scheme, the plan's handles are all but
+  invisible too. The marks on the cards, the verdicts and the switch can still be read.
