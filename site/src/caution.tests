@@ -1,5 +1,5 @@
 // "Ask before a spill". Its tests with several tabs are in keeping.tests.
-import test_tabs { BrowserTab, css, open_tab }
+import test_tabs { BrowserTab, css, open_blank_tab, open_tab, wait }
 import ./notebook/planner { click_each, open_marked_mill, order_in, plan }
 
 with test_tabs
@@ -11,6 +11,14 @@ pub fn question_in(tab: BrowserTab) -> List<Text> { tab.texts(css("dialog h2, di
 
 pub fn question(stick: Str, at_risk: Str) -> List<Text> {
   ["Take {stick}?", "{at_risk} could fall, going by your notebook."]
+}
+
+pub fn open_phone(address: Str, width: Int = 390, height: Int = 800) -> BrowserTab {
+  tab = open_blank_tab()
+  tab.add_touch_screen()
+  tab.resize(width, height)
+  tab.visit(address)
+  tab
 }
 
 fn open_marked_bakery() -> BrowserTab {
@@ -147,6 +155,27 @@ test "Take it opens clear of the sticks, so a double tap on one doesn't answer i
   expect question_in(tab).first() == "Take Gorse?"
   button = tab.bounding_box("Take it")
   expect not tab.bounding_boxes(css(".stick")).any(it => it.overlaps(button))
+}
+
+test "in a small window, a slow second press leaves the question waiting" {
+  set_time_limit(120s)
+  (width, height, scroll, stick) = each((320, 454, 0.0, "Gorse"), (667, 375, 150.0, "Fir"))
+  tab = open_phone("/?roof=castle&nest=5", width, height)
+  tab.set_frame_rate(4)
+  click_each(tab, ["Dismantle the nest", switch])
+  tab.scroll_by(css(".controls"), 0.0, -5000.0)
+  tab.scroll_by(css("h1"), 0.0, scroll)
+  tab.hover(css("[aria-label='Take {stick}'] .tag > text:last-of-type"))
+  pause = each(600ms, 3s)
+  for _ in 0..2 {
+    tab.pointer_down()
+    tab.pointer_up()
+    wait(pause)
+  }
+
+  expect tab.is_visible("10 sticks to go") and question_in(tab).first() == "Take {stick}?"
+  tab.tap("Take it")
+  expect tab.is_visible("The nest spilled")
 }
 
 test "where the browser can't save, the switch still works" {

@@ -1,6 +1,6 @@
 // Taking a nest apart with a plan.
 import test_tabs { BrowserTab, css, open_blank_tab, open_tab }
-import ./caution { switch }
+import ./caution { open_phone, switch }
 import ./notebook/planner {
   click_each, is_on_screen, nudge, open_marked_mill, open_misread_inn, order_in, plan, plan_in,
 }
@@ -117,14 +117,6 @@ fn expect_clear_tags(tab: BrowserTab, count: Int) {
 
   controls = [tab.bounding_box("Follow the plan"), tab.bounding_box(css(".caution"))]
   for box in numbers + others + controls { expect is_on_screen(box, 390, 800) }
-}
-
-fn open_phone(address: Str) -> BrowserTab {
-  tab = open_blank_tab()
-  tab.add_touch_screen()
-  tab.resize(390, 800)
-  tab.visit(address)
-  tab
 }
 
 test "the largest nest is planned by finger, and its tags and the button fit a phone together" {
