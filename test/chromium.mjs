@@ -153,6 +153,13 @@ class Phone {
     }
   }
 
+  async escape() {
+    for (const type of ["keyDown", "keyUp"]) {
+      await this.send("Input.dispatchKeyEvent", { type, key: "Escape", windowsVirtualKeyCode: 27 })
+    }
+    await this.settle()
+  }
+
   // DevTools takes a touch in the page's own pixels, counted from the screen's corner.
   async touch(type, points) {
     const { zoom } = await this.view()
