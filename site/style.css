@@ -35,9 +35,6 @@ main > section { overflow: clip; border-radius: 16px; background: var(--paper); 
   .page { max-width: 38rem; padding: 0.6rem }
   main { grid-template-columns: minmax(0, 1fr); gap: 0.7rem }
   .rooftop { position: static }
-
-  /* In the middle, "Take it" would open over the sticks, where a double tap would answer it. */
-  .confirm:has(.danger) { margin: auto 1.2rem 1.2rem auto }
 }
 
 @media (prefers-reduced-motion: reduce) {

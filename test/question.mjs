@@ -47,6 +47,7 @@ await withPhones(async open => {
   async function openCastle(width, height) {
     const phone = await open("/?roof=castle&nest=5", width, height)
     await phone.press("Dismantle the nest", "Ask before a spill")
+    await phone.pan(0, -5000)
     return phone
   }
 

@@ -9,6 +9,7 @@ import ./help { Help }
 import ./notebook/notebook { Notebook }
 import ./play
 import ./progress
+import ./question { Questions }
 import ./rules/advice { advise }
 import ./rules/builder { build }
 import ./rules/job { Job }
@@ -16,7 +17,10 @@ import ./rules/round { Round }
 import ./rules/save { Save }
 import ./rules/verdicts { could_fall }
 import ./scene/scene { Scene }
+import ./sight { BrowserDisplay, Display }
 import ./street { Street }
+
+with Display = BrowserDisplay {}
 
 // A Job keeps its pile private, and these stop the page from getting round that, by building the
 // nest again, by trying a move on a copy of the job, or by replaying a save that it has made up.
@@ -45,6 +49,9 @@ claim before play.pull(stick) {
     or play.agrees_to_take(stick, _) returned true
 }
 
+// Every question is kept on the screen, and clear of the finger.
+claim never uses dialog.confirm except [question.ask]
+
 // The round is saved only by a move, which first looks for another tab's.
 claim never uses Storage.set except [play.keep_round, progress.record, caution.switch_to]
 claim never uses play.keep_round except [play.make_move]
@@ -70,6 +77,7 @@ view Page() {
   <div
     class="page light"
     on.keydown={if @listener.press(event, commands) is some(command) { run(command) }}
+    on.pointerup={sight.note_press(event)}
   >
     <header>
       <h1>"What Rests on What"</h1>
@@ -88,9 +96,7 @@ view Page() {
     </main>
     if @shows_help { <Help on.close={@shows_help = false}/> }
     // A press that doesn't answer the question mustn't move the focus from "Not yet".
-    <div on.mousedown={if play.is_asking { event.prevent_default() }}>
-      <dialog.ConfirmDialog/>
-    </div>
+    <Questions on.mousedown={if play.is_asking { event.prevent_default() }}/>
     <toasts.ToastList/>
     <tooltips.Tooltips/>
   </div>

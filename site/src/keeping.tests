@@ -1,9 +1,10 @@
 // The browser has one round, which every tab shows, and which outlasts a reload.
 import test_tabs { BrowserTab, css, open_tab }
 import ./caution { question, question_in, switch }
+import ./sight { Display, Unzoomed }
 import ./woods { name }
 
-with test_tabs
+with test_tabs, Display = Unzoomed {}
 
 // With so few sticks, moves often name the same one.
 type FewSticks = Int where 0 <= it < 4

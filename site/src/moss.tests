@@ -7,9 +7,10 @@ import ./rules/builder { build }
 import ./rules/nest { Nest }
 import ./rules/roofs { Roof }
 import ./rules/sticks { Stick }
+import ./sight { Display, Unzoomed }
 import ./woods { name }
 
-with test_tabs
+with test_tabs, Display = Unzoomed {}
 
 // Found by a search. At the Inn and the Brewery, one stick reads the same with different loads.
 table twin_seeds(roof: Roof) -> (Int, Int) {

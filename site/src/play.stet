@@ -6,6 +6,7 @@ import widgets/dialog
 import ./caution
 import ./links { linked_nest }
 import ./progress
+import ./question
 import ./rules/advice { advise }
 import ./rules/feathers
 import ./rules/following { follow }
@@ -126,7 +127,7 @@ fn move_to(roof: Roof, seed: Seed) {
   while @round.has_work_to_lose() {
     (asked_roof, asked_seed) = (@round.roof, @round.seed)
     detail = "Your readings, your drawing and your plan will be lost."
-    if not await dialog.confirm(
+    if not await question.ask(
       "Leave this nest?",
       detail: detail,
       accept: "Leave",
@@ -203,7 +204,7 @@ action ask_to_pull(stick: Stick, at_risk: List<Stick>) {
 fn agrees_to_take(stick: Stick, at_risk: [Stick]) -> Bool {
   claim if result { dialog.confirm returned true }
 
-  await dialog.confirm(
+  await question.ask(
     "Take {name(stick)}?",
     detail: "{names(at_risk)} could fall, going by your notebook.",
     accept: "Take it",
