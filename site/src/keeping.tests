@@ -336,6 +336,20 @@ test "a tab that has missed a turn of the switch asks, whichever way it was turn
   expect tab.is_checked(switch) == is_turned_on
 }
 
+test "a tab that couldn't save the switch shows another's turn of it, and asks" {
+  (first, second) = (open_tab(forge), open_tab(forge))
+  for step in ["Lift Cedar", "Dogwood on Cedar", "Dismantle the nest"] { first.click(step) }
+  first.set_storage_full(true)
+  for _ in 0..2 { first.click(switch) }
+  first.set_storage_full(false)
+  second.click(switch)
+  expect first.is_checked(switch)
+  first.click("Take Cedar")
+  expect question_in(first) == question("Cedar", "Dogwood")
+  first.click("Not yet")
+  for tab in [first, second] { expect tab.is_visible("4 sticks to go") }
+}
+
 type Answer = take_it | not_yet | escape | enter | reload
 type CarefulSteps = List<(Bool, Move, Answer)> where it.size <= 8
 
