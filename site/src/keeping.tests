@@ -350,6 +350,73 @@ test "a tab that couldn't save the switch shows another's turn of it, and asks" 
   for tab in [first, second] { expect tab.is_visible("4 sticks to go") }
 }
 
+test "a tab that couldn't save the switch asks after a turn that it hasn't heard of" {
+  (tab, elsewhere) = (open_tab(forge), open_tab(forge, browser: "elsewhere"))
+  for either in [tab, elsewhere] { either.click("Dismantle the nest") }
+  is_saved_on = each(false, true)
+  if is_saved_on { tab.click(switch) }
+  tab.set_storage_full(true)
+  for _ in 0..if is_saved_on { 1 } else { 2 } { tab.click(switch) }
+  tab.set_storage_full(false)
+
+  // The other tab begins with what was saved, and ends with the switch on.
+  for key in tab.stored_keys(:local) { elsewhere.store(:local, key, tab.stored(:local, key)) }
+  for _ in 0..if is_saved_on { 2 } else { 1 } { elsewhere.click(switch) }
+  for key in elsewhere.stored_keys(:local) {
+    tab.store(:local, key, elsewhere.stored(:local, key), is_heard: false)
+  }
+
+  tab.click("Take Cedar")
+  expect question_in(tab).first() == "Take Cedar?"
+}
+
+type SwitchStep = turn_and_save | turn_while_full | reload | look_away
+type SwitchSteps = List<(Bool, SwitchStep)> where it.size <= 6
+
+test "each tab shows the last turn that was saved or its own since, and asks just if that's on" (
+  begins_on: Bool,
+  steps: SwitchSteps,
+) {
+  set_time_limit(120s)
+  tabs = [open_tab("/"), open_tab("/")]
+  tabs[0].click("Dismantle the nest")
+  if begins_on { tabs[0].click(switch) }
+  var saved = begins_on, shown = [begins_on, begins_on]
+  for (is_second, step) in steps {
+    at = if is_second { 1 } else { 0 }
+    tabs[at].set_storage_full(step == :turn_while_full)
+    match step {
+      :turn_and_save => {
+        tabs[at].click(switch)
+        saved = not shown[at]
+        shown = [saved, saved]
+      }
+      :turn_while_full => {
+        tabs[at].click(switch)
+        shown[at] = not shown[at]
+      }
+      :reload => {
+        tabs[at].reload()
+        shown[at] = saved
+      }
+      :look_away => {
+        tabs[at].hide()
+        tabs[at].show()
+      }
+    }
+
+    tabs[at].set_storage_full(false)
+    expect tabs.map(tab => tab.is_checked(switch)) == shown
+  }
+
+  // Nothing rests on Alder or then on Birch, but neither is Safe.
+  for at, stick in ["Alder", "Birch"] {
+    tabs[at].click("Take {stick}")
+    expect question_in(tabs[at]).is_empty() == not shown[at]
+    click_if_there(tabs[at], "Take it")
+  }
+}
+
 type Answer = take_it | not_yet | escape | enter | reload
 type CarefulSteps = List<(Bool, Move, Answer)> where it.size <= 8
 
