@@ -370,6 +370,29 @@ test "a tab that couldn't save the switch asks after a turn that it hasn't heard
   expect question_in(tab).first() == "Take Cedar?"
 }
 
+test "a turn of the switch shows in every tab, even if it saves what was there already" {
+  (first, second) = careful_tabs()
+  is_saved_on = each(true, false)
+  if not is_saved_on { first.click(switch) }
+  first.set_storage_full(true)
+  for tab in [first, second] { tab.click(switch) }
+  first.set_storage_full(false)
+  second.click(switch)
+  for tab in [first, second] { expect tab.is_checked(switch) == is_saved_on }
+}
+
+test "clearing the site's data doesn't turn off a switch that couldn't be saved" {
+  tab = careful_tabs().0
+  tab.click(switch)
+  tab.set_storage_full(true)
+  tab.click(switch)
+  for key in tab.stored_keys(:local) { tab.store(:local, key, none) }
+  expect tab.is_visible("Your changes couldn't be saved on this device.")
+  tab.set_storage_full(false)
+  tab.click("Dismantle the nest")
+  expect tab.is_checked(switch)
+}
+
 type SwitchStep = turn_and_save | turn_while_full | reload | look_away
 type SwitchSteps = List<(Bool, SwitchStep)> where it.size <= 6
 

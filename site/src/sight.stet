@@ -33,6 +33,9 @@ pub BrowserDisplay is Display {
 
   fn last_press(self) -> Point {
     seen = @sight()
-    Point { x: (sight.press.client_x - seen.left) * seen.zoom, y: (sight.press.client_y - seen.top) * seen.zoom }
+    Point {
+      x: (sight.press.client_x - seen.left) * seen.zoom,
+      y: (sight.press.client_y - seen.top) * seen.zoom,
+    }
   }
 }
