@@ -1,0 +1,58 @@
+// Nothing covers a question. Where it opens is tested in caution.tests and test/question.mjs.
+import test_tabs { BrowserTab, css }
+import ./caution { open_phone, question, question_in, switch }
+import ./notebook/planner { click_each }
+
+with test_tabs
+
+const unsaved = "Your changes couldn't be saved on this device."
+
+fn mark_bakery(tab: BrowserTab) {
+  click_each(tab, ["Lift Birch", "Alder on Birch", "Dismantle the nest", switch])
+}
+
+// Pointing fails if anything else is at that point.
+fn expect_uncovered(tab: BrowserTab) {
+  for part in [
+    "h2",
+    "h2 + p",
+    ".confirm-buttons > :first-child",
+    ".confirm-buttons > :last-child",
+  ] {
+    target = css(".confirm > {part}")
+    box = tab.bounding_box(target)
+    for (x, y) in [
+      (4.0, 4.0),
+      (box.width / 2.0, box.height / 2.0),
+      (box.width - 4.0, box.height - 4.0),
+    ] {
+      tab.point_at(target, x, y)
+    }
+  }
+}
+
+fn ask_and_decline(tab: BrowserTab) {
+  tab.tap("Take Birch")
+  expect question_in(tab) == question("Birch", "Alder")
+  expect_uncovered(tab)
+  tab.tap("Not yet")
+  expect question_in(tab) == [] and tab.is_visible("3 sticks to go")
+}
+
+test "a message doesn't cover the question" {
+  tab = open_phone("/?roof=bakery&nest=15")
+  mark_bakery(tab)
+  for step in each("Draw Birch,Draw Alder", "Share this nest").split(',') { tab.tap(step) }
+  expect tab.is_visible(css(".toast"))
+  ask_and_decline(tab)
+}
+
+test "the notice that nothing can be saved doesn't cover the question, and outlasts it" {
+  (width, height) = each((390, 800), (375, 667))
+  tab = open_phone("/", width, height)
+  tab.set_storage_full(true)
+  mark_bakery(tab)
+  expect tab.is_visible(unsaved)
+  ask_and_decline(tab)
+  expect tab.is_visible(unsaved)
+}
