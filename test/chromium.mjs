@@ -70,6 +70,8 @@ export async function withPhones(play) {
 class Phone {
   constructor(send) { this.send = send }
 
+  close() { return this.send("Page.close") }
+
   // Runs a function in the page.
   async run(code, ...values) {
     const expression = `(${code})(...${JSON.stringify(values)})`
@@ -78,12 +80,12 @@ class Phone {
     return reply.result.value
   }
 
-  async until(condition) {
+  async until(condition, ...values) {
     for (let tries = 0; tries < 600; tries++) {
-      if (await this.run(condition)) return
+      if (await this.run(condition, ...values)) return
       await sleep(50)
     }
-    throw new Error(`this never came true: ${condition}`)
+    throw new Error(`this never came true: ${condition}, given ${values}`)
   }
 
   async settle() {

@@ -1,4 +1,4 @@
-// Nothing covers a question. Where it opens is tested in caution.tests and test/question.mjs.
+// Nothing covers a question. test/messages.mjs tries more, and test/question.mjs where it opens.
 import test_tabs { BrowserTab, css }
 import ./caution { open_phone, question, question_in, switch }
 import ./notebook/planner { click_each }
