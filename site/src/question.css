@@ -18,3 +18,6 @@
 .cramped :global(.confirm h2) { margin: 0 0 4px }
 .cramped :global(.confirm > p) { margin: 0; font-size: 15px; line-height: 1.3 }
 .cramped :global(.confirm-buttons) { margin-top: 8px }
+
+/* Stet moves messages into an open dialog, and shows them on top of it. They wait for the answer. */
+.question :global(.confirm :is(.toasts, #notices)) { display: none }
