@@ -172,3 +172,39 @@ test "on every roof, the longest verdicts and the numbered tags can be read on a
   tab.scroll_by(css(".controls"), 0.0, -5000.0)
   expect_clear_tags(tab, roof.sticks)
 }
+
+// Castle 5, with every lift made and every stick planned.
+fn open_long_notebook() -> BrowserTab {
+  tab = open_phone("/?roof=castle&nest=5", 1280, 800)
+  for stick in ["Alder", "Fir", "Gorse", "Birch", "Hazel"] { tab.click("Lift {stick}") }
+  plan(tab, ["Ivy"] + Wood.all.map(it => it.title[..]).filter(it => it != "Ivy"))
+  tab.click("Dismantle the nest")
+  tab
+}
+
+// Scrolls from the top to the last of the buttons, or by the window's height if that's less.
+fn expect_controls_in_reach(tab: BrowserTab, width: Int, height: Int) {
+  tab.resize(width, height)
+  tab.scroll_by(css(".controls"), 0.0, -5000.0)
+  row = tab.bounding_box(css(".controls .row"))
+  tab.scroll_by(css("h1"), 0.0, (row.y + row.height + 1.0 - F64(height)).clamp(0.0, F64(height)))
+  for box in tab.bounding_boxes(css(".remark, .controls button")) {
+    expect is_on_screen(box, width, height)
+  }
+}
+
+fn expect_nest_beside_the_end(tab: BrowserTab, width: Int, height: Int) {
+  tab.resize(width, height)
+  tab.scroll_by(css(".controls"), 0.0, 5000.0)
+  for box in tab.bounding_boxes(css(".scene, .controls button, .steps > li:last-of-type")) {
+    expect is_on_screen(box, width, height)
+  }
+}
+
+test "the nest's buttons are a short scroll away in a short window, and stay in a tall one" {
+  set_time_limit(120s)
+  tab = open_long_notebook()
+  expect_controls_in_reach(tab, 915, 412)
+  expect_controls_in_reach(tab, 1093, 500)
+  expect_nest_beside_the_end(tab, 1280, 800)
+}
