@@ -196,7 +196,7 @@ fn expect_controls_in_reach(tab: BrowserTab, width: Int, height: Int) {
 fn expect_nest_beside_the_end(tab: BrowserTab, width: Int, height: Int) {
   tab.resize(width, height)
   tab.scroll_by(css(".controls"), 0.0, 5000.0)
-  for box in tab.bounding_boxes(css(".scene, .controls button, .steps > li:last-of-type")) {
+  for box in tab.bounding_boxes(css(".stick, .controls button, .steps > li:last-of-type")) {
     expect is_on_screen(box, width, height)
   }
 }
@@ -207,4 +207,39 @@ test "the nest's buttons are a short scroll away in a short window, and stay in 
   expect_controls_in_reach(tab, 915, 412)
   expect_controls_in_reach(tab, 1093, 500)
   expect_nest_beside_the_end(tab, 1280, 800)
+}
+
+// These have the longest remark over a long notebook, and the longest words under a short one.
+fn open_wordy(has_long_notebook: Bool) -> BrowserTab {
+  if has_long_notebook {
+    tab = open_long_notebook()
+    click_each(tab, ["Ivy on Hazel", "Follow the plan"])
+    expect tab.has_text(css(".remark"), "Alder stopped the plan.")
+    return tab
+  }
+
+  tab = open_phone("/")
+  click_each(tab, ["Lift Birch", "Alder on Birch", "Hint"])
+  expect tab.has_text(css(".remark"), "Press \"Dismantle the nest\" first.")
+  tab
+}
+
+test "in any wide window or upright phone, a window's height of scrolling shows the controls" {
+  set_time_limit(120s)
+  tab = open_wordy(each(true, false))
+  width = each(540, 667, 864, 865, 1093, 1900)
+  for height in [320, 375, 408, 409, 500, 600] { expect_controls_in_reach(tab, width, height) }
+  for upright in [(320, 454), (390, 664)] { expect_controls_in_reach(tab, upright.0, upright.1) }
+}
+
+test "wherever the nest and its controls fit, they stay beside the notebook" {
+  set_time_limit(120s)
+  tab = open_long_notebook()
+  for width in [865, 1280, 1900] {
+    for height in [610, 700, 900] {
+      expect_nest_beside_the_end(tab, width, height)
+      tab.scroll_by(css(".controls"), 0.0, -150.0)
+      expect is_on_screen(tab.bounding_box(css(".rooftop")), width, height)
+    }
+  }
 }
