@@ -25,16 +25,20 @@ h2 { font-size: 1.35rem }
 
 /* The scene is as wide as it can be while its controls still fit in the window. */
 main { display: grid; grid-template-columns: clamp(24rem, 100vh - 15rem, 50%) minmax(0, 1fr); gap: 1.25rem; align-items: start }
-main > section { overflow: clip; border-radius: 16px; background: var(--paper); box-shadow: 0 1px 2px #4a322026, 0 8px 24px #4a32201a }
+.rooftop, .notebook { overflow: clip; border-radius: 16px; background: var(--paper); box-shadow: 0 1px 2px #4a322026, 0 8px 24px #4a32201a }
 
+/* The rooftop stays at the top of the window. If it's too tall for that, its holder keeps it scrolling until its foot shows. */
+.holder { position: sticky; bottom: 0; align-self: end; min-height: min(100%, 100dvh - 0.8rem) }
 .rooftop { position: sticky; top: 0.8rem }
-.scene { display: block; width: 100%; user-select: none; -webkit-tap-highlight-color: transparent }
 
-@media (max-width: 54rem) {
+/* In a short window it shrinks, so that it and the header and controls are at most two windows tall. */
+.scene { display: block; width: min(100%, max(18rem, (200svh - 21.5rem) * 640 / 600)); margin-inline: auto; user-select: none; -webkit-tap-highlight-color: transparent }
+
+@media (max-width: 54rem), (max-height: 25.5rem) {
   h1 { font-size: 1.4rem }
   .page { max-width: 38rem; padding: 0.6rem }
   main { grid-template-columns: minmax(0, 1fr); gap: 0.7rem }
-  .rooftop { position: static }
+  .holder, .rooftop { position: static }
 }
 
 @media (prefers-reduced-motion: reduce) {

@@ -88,10 +88,12 @@ view Page() {
     </header>
     // Each nest gets new elements, so that nothing slides over from the one before.
     <main key={(play.round.roof, play.round.seed)}>
-      <section class="rooftop" aria-label="The rooftop">
-        <Scene/>
-        <Controls/>
-      </section>
+      <div class="holder">
+        <section class="rooftop" aria-label="The rooftop">
+          <Scene/>
+          <Controls/>
+        </section>
+      </div>
       <Notebook/>
     </main>
     if @shows_help { <Help on.close={@shows_help = false}/> }

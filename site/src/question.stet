@@ -8,7 +8,7 @@ type Place = middle | foot | head
 // A question needs this much room each way, and is shrunk if a zoom leaves it less.
 const least_room = 320.0
 
-// A window that's wider than this has the nest and the notebook side by side, as in style.css.
+// In a window that's wider than this, a question can open in the middle.
 const widest_phone = 864.0
 
 var is_open = false
