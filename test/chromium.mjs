@@ -174,4 +174,14 @@ class Phone {
     await this.touch("touchEnd", [])
     await this.settle()
   }
+
+  // Each finger slides from one point to another, and rests there so that nothing is flung.
+  async slide(...fingers) {
+    const at = share => fingers.map(([from, to]) => ({ x: from.x + (to.x - from.x) * share, y: from.y + (to.y - from.y) * share }))
+    for (let down = 1; down <= fingers.length; down++) await this.touch("touchStart", at(0).slice(0, down))
+    for (let step = 1; step <= 8; step++) await this.touch("touchMove", at(step / 8))
+    await sleep(150)
+    await this.touch("touchEnd", [])
+    await this.settle()
+  }
 }

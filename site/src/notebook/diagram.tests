@@ -1,6 +1,7 @@
 import json
 import test_tabs { BrowserTab, css, open_blank_tab, open_tab }
 import ./layout { points_along }
+import ../caution { open_phone }
 import ../rules/builder { build }
 import ../rules/pile { Crossing }
 import ../rules/save { Save }
@@ -258,4 +259,37 @@ test "on a phone a tall drawing takes no more of the page, and its sticks are st
   pad = tall.bounding_box(css(".sketchpad"))
   expect (pad.height - empty.bounding_box(css(".sketchpad")).height).abs() < 0.5
   expect tall.bounding_boxes(css(".log")).all(box => box.width >= 45.0)
+}
+
+// Mill 0, with the drawing in the middle of the window.
+fn open_mill_paper() -> BrowserTab {
+  tab = open_phone("/?roof=mill&nest=0")
+  tab.set_reduced_motion(true)
+  tab.scroll_by(css("h1"), 0.0, tab.bounding_box(css(".sketchpad")).y - 400.0)
+  tab
+}
+
+fn slide(tab: BrowserTab, from: Point, to: Point) {
+  tab.finger_down(css(".sketchpad"), from.x, from.y)
+  tab.finger_move(css(".sketchpad"), to.x, to.y)
+  tab.finger_up()
+}
+
+fn paper_top(tab: BrowserTab) -> F64 { tab.bounding_box(css(".sketchpad")).y }
+
+test "a swipe on blank paper scrolls, a drag from a stick draws, and a tap on a line erases" {
+  tab = open_mill_paper()
+  before = paper_top(tab)
+  slide(tab, Point { x: 40.0, y: 90.0 }, Point { x: 40.0, y: 20.0 })
+  scrolled = paper_top(tab)
+  expect scrolled < before - 20.0 and lines(tab) == []
+
+  tray = Layout.of(Pile(), 5, is_phone: true).places
+  slide(tab, tray[1], tray[0])
+  expect lines(tab) == ["Birch rests on Alder"] and paper_top(tab) == scrolled
+
+  drawn = Layout.of(Pile.of([Crossing { upper: 1, lower: 0 }]), 5, is_phone: true).places
+  tab.finger_down(css(".sketchpad"), drawn[0].x, (drawn[0].y + drawn[1].y) / 2.0)
+  tab.finger_up()
+  expect lines(tab) == []
 }
