@@ -11,6 +11,20 @@ export { sleep }
 
 const types = { ".html": "text/html", ".js": "text/javascript", ".svg": "image/svg+xml" }
 
+// A number from `low` up to `high`. They're the same on every run.
+let seed = 1
+export function draw(low, high) {
+  seed = seed * 48271 % 2147483647
+  return low + Math.floor(seed / 2147483647 * (high - low))
+}
+
+export function distance(spot, box) {
+  return Math.hypot(
+    Math.max(box.x - spot.x, 0, spot.x - box.x - box.width),
+    Math.max(box.y - spot.y, 0, spot.y - box.y - box.height),
+  )
+}
+
 function serve(request, response) {
   const name = request.url.split("?")[0].replace(/\/$/, "/index.html")
   fs.readFile(path.join(process.env.SITE, name), (error, body) => {

@@ -1,7 +1,7 @@
 #!/usr/bin/env node
 // A question on a phone that may be zoomed.
 import assert from "node:assert/strict"
-import { sleep, withPhones } from "./chromium.mjs"
+import { distance, draw, sleep, withPhones } from "./chromium.mjs"
 
 const label = stick => `[aria-label="Take ${stick}"] .label`
 const weight = stick => `[aria-label="Take ${stick}"] .tag > text:last-of-type`
@@ -10,20 +10,6 @@ const answers = ["dialog button:first-child", "dialog button:last-child"]
 
 // A browser hands a tap to a button that's up to 16 pixels from it.
 const reachOfAFinger = 24
-
-// A number from `low` up to `high`. They're the same on every run.
-let seed = 1
-function draw(low, high) {
-  seed = seed * 48271 % 2147483647
-  return low + Math.floor(seed / 2147483647 * (high - low))
-}
-
-function distance(spot, box) {
-  return Math.hypot(
-    Math.max(box.x - spot.x, 0, spot.x - box.x - box.width),
-    Math.max(box.y - spot.y, 0, spot.y - box.y - box.height),
-  )
-}
 
 // All of the question can be read, and neither answer is at the spot that raised it.
 async function expectWaiting(phone, title, spot) {
