@@ -7,7 +7,6 @@
   user-select: none;
   -webkit-tap-highlight-color: transparent;
 }
-.sketchpad { touch-action: none }
 .caption { margin: 0; color: var(--faint-ink); font-size: 0.85rem; text-align: center }
 
 text { fill: var(--ink); font-size: 15px; text-anchor: middle; dominant-baseline: central }

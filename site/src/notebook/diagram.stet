@@ -1,4 +1,5 @@
 // A picture of a pile. In the player's own, sticks can be joined by a drag or by choosing two.
+import browser
 import viewport
 import ./layout { Layout, Line, Paper, token_height, token_width }
 import ./pencil
@@ -9,7 +10,7 @@ import ../rules/sticks { Stick }
 import ../woods { name, wood }
 
 // `pointer` is none until the pointer has left the stick, since till then this may be a click.
-// A drag belongs to the mouse or the finger that began it, and takes no notice of any other.
+// A drag belongs to the mouse or the finger that began it, and no other takes it over.
 data Drag { stick: Stick, pointer_id: Int, pointer: Point? = none }
 
 // Any narrower, and the wide paper would shrink the sticks.
@@ -37,7 +38,7 @@ pub view Sketchpad() {
   fn is_stray(event: PointerEvent) -> Bool { @drag is some(held) and held.pointer_id != event.id }
 
   fn grab(stick: Stick, event: PointerEvent) {
-    if event.button != 0 or is_stray(event) { return }
+    if event.button != 0 or is_stray(event) or is_second_finger(event) { return }
     @drag = Drag { stick, pointer_id: event.id }
     @was_dragged = false
   }
@@ -66,6 +67,13 @@ pub view Sketchpad() {
     @picked = none
   }
 
+  // A touch is the browser's to scroll or zoom with, unless it's a drag. Two that move are a pinch.
+  fn hold_page_still(handle: EventHandle) {
+    if @drag is none { return }
+    move = browser.event_of(handle)?.as<TouchEvent>() else return
+    if move.changed_touches.size > 1 { cancel() } else { move.prevent_default() }
+  }
+
   fn rub_out(point: Point) {
     cancel()
     if @picture.line_at(point) is some(crossing) { play.redraw(play.drawing.without(crossing)) }
@@ -82,7 +90,8 @@ pub view Sketchpad() {
     aria-description={describe_all(@picture)}
     on.pointermove={follow(event)}
     on.pointerup={release(event)}
-    on.pointercancel={if not is_stray(event) { cancel() }}
+    on.pointercancel={if @drag?.pointer_id == event.id { cancel() }}
+    on.touchmove={hold_page_still(event.handle)}
     on.keydown.escape={cancel()}
   >
     // The paper hears the clicks on lines, since margins of their own would cover each other.
@@ -129,6 +138,11 @@ pub view Sketchpad() {
       "Drag a stick onto one it rests on. Click a line to erase it."
     }
   </p>
+}
+
+// It's half of a pinch, wherever the first is.
+fn is_second_finger(event: PointerEvent) -> Bool {
+  event.touch and browser.event_of(event.handle)?.as<browser.PointerEvent>()?.is_primary == false
 }
 
 // The event's element has to be the size of the whole picture.
