@@ -1,5 +1,8 @@
 # Reviews
 
+Bugs 1, 2 and 4 to 7 have since been fixed, and so has the gap about a phone on its side. Bugs 3, 8
+and 9 are open.
+
 ## 2027-01-09, of f01153c ("Ask before a spill")
 
 I played the release build in Chromium, by mouse, emulated touch and keys, at some 40 window sizes.
