@@ -1,6 +1,6 @@
 // "Ask before a spill". Its tests with several tabs are in keeping.tests.
 import test_tabs { BrowserTab, css, open_blank_tab, open_tab, wait }
-import ./notebook/planner { click_each, open_marked_mill, order_in, plan }
+import ./notebook/planner { click_each, open_marked_mill, open_misread_inn, order_in, plan }
 
 with test_tabs
 
@@ -64,6 +64,35 @@ test "Take it spills the nest just as choosing the stick would have" {
   if each(false, true) { tab.reload() }
   expect tab.is_visible("Alder was still holding up Birch, Cedar and Dogwood.")
   expect tab.has_text(css(".words"), "Alder's verdict would have been Blocked.")
+}
+
+test "with a wrong sum marked, the question names more sticks than the verdict does" {
+  tab = open_misread_inn()
+  click_each(tab, ["Dismantle the nest", switch])
+  for stick in ["Elm", "Gorse"] {
+    tab.click("Take {stick}")
+    expect question_in(tab) == [] and tab.is_visible("{stick} came away cleanly.")
+  }
+
+  tab.click("Take Fir")
+  expect question_in(tab) == question("Fir", "Alder and Dogwood")
+  click_each(tab, ["Not yet", "Take Cedar"])
+  expect question_in(tab) == question("Cedar", "Alder, Dogwood and Fir")
+  tab.click("Take it")
+  expect tab.is_visible("Cedar was still holding up Alder, Dogwood and Fir.")
+  expect tab.is_visible(
+    "At the head of the plan, Cedar's verdict would have been Blocked. You've drawn Fir on it."
+  )
+}
+
+test "a save of the switch from before turns had ids still turns it on" {
+  tab = open_blank_tab()
+  tab.store(:local, "asks_first", "true")
+  tab.visit("/?roof=bakery&nest=15")
+  tab.click("Dismantle the nest")
+  expect tab.is_checked(switch) and tab.stored(:local, "asks_first_turn") is none
+  tab.click("Take Cedar")
+  expect question_in(tab) == question("Cedar", "Alder and Birch")
 }
 
 // Nothing really rests on Alder, or on Cedar once Birch has gone.

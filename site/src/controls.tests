@@ -243,3 +243,23 @@ test "wherever the nest and its controls fit, they stay beside the notebook" {
     }
   }
 }
+
+test "the words follow the last roof from its lifts to its end, where no roof comes next" {
+  tab = open_tab("/?roof=castle&nest=5")
+  invitation = "Lift a stick in the nest, and its reading is written here."
+  click_each(tab, ["Lift Alder", "Lift Fir", "Lift Gorse"])
+  expect tab.texts(css(".guidance"))[0].ends_with("Now lift only sticks that are still in doubt.")
+  expect tab.is_visible(invitation)
+  click_each(tab, ["Lift Birch", "Lift Hazel"])
+  expect not tab.is_visible(invitation)
+  expect tab.texts(css(".guidance"))
+    == ["Mark which sticks came up, work out a safe order, and then dismantle the nest."]
+
+  tab.click("Dismantle the nest")
+  order = ["Ivy", "Dogwood", "Birch", "Hazel", "Juniper", "Fir", "Alder", "Elm", "Gorse", "Cedar"]
+  for stick in order { tab.click("Take {stick}") }
+  expect tab.is_visible("You moved 10 sticks with 5 lifts.")
+  expect tab.texts(css(".awards .won")) == ["Nest moved", "No hints"]
+  expect tab.texts(css(".controls button:not(.ghost)")) == ["Try another nest"]
+  expect tab.is_visible("No stick is left in it.")
+}

@@ -1,4 +1,6 @@
 import test_tabs { css, open_blank_tab, open_tab }
+import ./caution { question_in }
+import ./notebook/planner { click_each }
 
 with test_tabs
 
@@ -127,4 +129,15 @@ test "an edited save gives no extra lift, and is left as it is until the next mo
   expect first.stored(:local, "round") == edited
   first.click("Dismantle the nest")
   expect second.is_visible("4 sticks to go")
+}
+
+test "the last nest that a link can name opens, and a link to no nest leaves it alone" {
+  tab = open_tab("/?roof=castle&nest=999999")
+  expect tab.texts(css(".token")).join(",") == "A 3,B 7,C 9,D 14,E 23,F 26,G 37,H 47,I 59,J 65"
+  click_each(tab, ["Lift Ivy", "Lift Alder"])
+  for nest in ["1000000", "five"] {
+    tab.visit("/?roof=castle&nest={nest}")
+    expect question_in(tab) == [] and tab.is_visible("3 lifts left")
+    expect tab.texts(css(".reading h3")) == ["Ivy read 106", "Alder read 237"]
+  }
 }

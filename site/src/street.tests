@@ -1,4 +1,6 @@
 import test_tabs { BrowserTab, css, open_tab }
+import ./caution { question_in }
+import ./notebook/planner { click_each }
 
 with test_tabs
 
@@ -38,6 +40,17 @@ test "leaving a nest that has been begun needs a second thought" {
   for step in ["Draw Juniper", "Inn", "Leave", "Draw Alder"] { tab.click(step) }
   expect tab.count(css(".stick")) == 7 and tab.is_visible("3 lifts left")
   expect tab.count(css(".line")) == 0 and tab.texts(css("[aria-current=true]")) == ["Inn"]
+}
+
+test "the question says what would be lost, and Escape means Stay" {
+  tab = open_tab("/?roof=forge&nest=5")
+  click_each(tab, ["Lift Cedar", "Mill"])
+  expect question_in(tab)
+    == ["Leave this nest?", "Your readings, your drawing and your plan will be lost."]
+  expect tab.is_focused("Stay")
+  tab.press("escape")
+  expect question_in(tab) == [] and tab.texts(css("[aria-current=true]")) == ["Forge"]
+  expect tab.is_visible("Cedar read 25") and tab.is_visible("1 lift left")
 }
 
 test "a reload doesn't forget a hint" {

@@ -1,5 +1,6 @@
 // The first nest has Alder (3 oz) on Birch (7 oz) on Cedar (12 oz), and a ribbon on Birch.
 import test_tabs { BrowserTab, css, open_tab }
+import ./notebook/planner { click_each }
 import ./rules/round { Seed }
 import ./rules/sticks { Bundle, first_sticks }
 
@@ -54,6 +55,16 @@ test "a hint to take a stick says to put the scale away first, while it's out" {
   expect remark(tab) == "Alder came away cleanly."
   for step in ["Take Birch", "Take Cedar"] { tab.click(step) }
   expect tab.texts(css(".awards .won")) == ["Nest moved", "Drawing adds up"]
+}
+
+test "a hint says to rub out a wrong mark, and then calls the stick safe" {
+  tab = open_tab("/?roof=bakery&nest=15")
+  click_each(tab, ["Lift Alder", "Birch on Alder", "Hint"])
+  expect tab.texts(css(".tally")) == ["7 too much"]
+  expect remark(tab) == "Nothing came up with Alder, so rub out what you've drawn on it."
+  click_each(tab, ["Birch on Alder", "Hint"])
+  expect remark(tab)
+    == "Alder is safe to take. No stick that's left came up with it. Press \"Dismantle the nest\" first."
 }
 
 test "a hint leaves the scale away once a stick has been taken" {

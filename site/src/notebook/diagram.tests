@@ -31,6 +31,18 @@ test "choosing two sticks draws the first on the second, and doing it again rubs
   expect lines(tab) == []
 }
 
+test "the caption names the chosen stick, until Escape lets it go" {
+  tab = open_tab("/?roof=bakery&nest=15")
+  tab.click("Draw Alder")
+  expect tab.texts(css(".caption")) == ["Alder rests on… Choose the stick beneath it."]
+  tab.press("escape")
+  expect tab.texts(css(".caption"))
+    == ["Drag a stick onto one it rests on. Click a line to erase it."]
+  tab.click("Draw Birch")
+  expect tab.texts(css(".caption")) == ["Birch rests on… Choose the stick beneath it."]
+  expect tab.is_visible("Nothing drawn")
+}
+
 test "a drag draws one line, leaves nothing picked, and a click rubs the line out" {
   tab = open_tab("/")
   tab.drag("Draw Cedar", "Draw Alder")
