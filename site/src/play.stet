@@ -7,6 +7,7 @@ import ./caution
 import ./links { linked_nest }
 import ./progress
 import ./question
+import ./remarks
 import ./rules/advice { advise }
 import ./rules/feathers
 import ./rules/following { follow }
@@ -20,7 +21,6 @@ import ./rules/save { Save }
 import ./rules/sticks { Stick }
 import ./rules/verdicts { could_fall, verdict }
 import ./sweep
-import ./verdict_words { in_full }
 import ./woods { name, names }
 
 pub type Phase = weighing | dismantling | cleared | spilled
@@ -169,14 +169,12 @@ pub fn choose(stick: Stick) {
 fn lift(stick: Stick) {
   @round.job.lift(stick)
   reading = @job.readings.first_where(it => it.stick == stick) else {
-    @remark = "You have no lifts left, so {name(stick)} stays where it is."
+    @remark = remarks.no_lift_for(stick)
     return
   }
 
   @hooked = reading
-  burden = reading.total - @weights[stick]
-  @remark = "The scale reads {reading.total} oz. {name(stick)} weighs {@weights[stick]}, so "
-    + if burden == 0 { "nothing rests on it." } else { "{burden} oz came up with it." }
+  @remark = remarks.weighed(reading, @weights[stick])
 }
 
 // This goes by what could fall, since to ask only before a real spill would give away the pile.
@@ -196,7 +194,7 @@ action ask_to_pull(stick: Stick, at_risk: List<Stick>) {
   if not is_agreed { return }
   make_move(() => if @times_replaced == when_asked { pull(stick) })
   if @times_replaced != when_asked {
-    @remark = "Another tab has changed the round, so nothing was taken here."
+    @remark = remarks.changed_elsewhere
   }
 }
 
@@ -220,7 +218,7 @@ fn pull(stick: Stick) {
 
 fn after_taking(sticks: [Stick]) {
   if @job.is_cleared() { progress.record(@round.roof, feathers.earned(@round).size) }
-  @remark = if @job.is_over() { "" } else { "{names(sticks)} came away cleanly." }
+  @remark = if @job.is_over() { "" } else { remarks.came_away(sticks) }
 }
 
 pub fn follow_plan() {
@@ -229,8 +227,7 @@ pub fn follow_plan() {
     follow(edit @round)
     after_taking(copy @job.taken[already_taken..])
     if @round.plan.sticks.first() is some(next) {
-      why = in_full(verdict(@round, next, []))
-      @remark += " {name(next)} stopped the plan. Its verdict was {why}"
+      @remark += " {remarks.stopped_the_plan(next, verdict(@round, next, []))}"
     }
   })
 }
@@ -273,13 +270,12 @@ pub fn ask_for_hint() { make_move(() => give_hint()) }
 fn give_hint() {
   @round.had_hint = true
   advice = advise(@round, @phase == :weighing)
-  hint = sweep.hint(advice)
   match advice {
     :lift_ribbon(_) | :lift_in_doubt(_, _) if @phase == :dismantling => {
       move_scale(false)
-      @remark = "The scale is back. {hint}"
+      @remark = remarks.hint_with_scale_back(advice)
     }
-    :pull(_, _) if @phase == :weighing => @remark = "{hint} Press \"Dismantle the nest\" first."
-    else => @remark = hint
+    :pull(_, _) if @phase == :weighing => @remark = remarks.hint_to_dismantle_first(advice)
+    else => @remark = sweep.hint(advice)
   }
 }
