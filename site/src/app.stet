@@ -6,6 +6,7 @@ import widgets/tooltips
 import ./caution
 import ./controls { Controls }
 import ./help { Help }
+import ./keeping
 import ./notebook/notebook { Notebook }
 import ./play
 import ./progress
@@ -27,7 +28,7 @@ with Display = BrowserDisplay {}
 claim never uses build except [Round.new]
 claim never uses Job.lift except [play.choose, Save.replayed]
 claim never uses Job.pull except [play.choose, play.follow_plan, Save.replayed]
-claim never uses Save.replayed except [play.saved_round]
+claim never uses Save.replayed except [keeping.saved_round]
 
 // Advice comes only from the call that gives up the feather for no hints.
 claim never uses advise except [play.give_hint]
@@ -43,7 +44,7 @@ claim before play.begin(_, _) {
 // just agreed to take that very stick. Following the plan never spills the nest.
 claim never uses Job.pull except [play.pull, play.follow_plan, Save.replayed]
 
-claim before play.pull(stick) {
+claim before play.pull(_, stick) {
   caution.is_called_for returned false
     or could_fall(_, stick) returned []
     or play.agrees_to_take(stick, _) returned true
@@ -53,8 +54,8 @@ claim before play.pull(stick) {
 claim never uses dialog.confirm except [question.ask]
 
 // The round is saved only by a move, which first looks for another tab's.
-claim never uses Storage.set except [play.keep_round, progress.record, caution.switch_to]
-claim never uses play.keep_round except [play.make_move]
+claim never uses Storage.set except [keeping.save_round, progress.record, caution.switch_to]
+claim never uses keeping.save_round except [keeping.make_move]
 
 type Command = undo | help
 

@@ -1,9 +1,9 @@
 // The round that's being played, and all that the player can do to it.
 import router
-import storage
 import extra/undo
 import widgets/dialog
 import ./caution
+import ./keeping { make_move }
 import ./links { linked_nest }
 import ./progress
 import ./question
@@ -17,7 +17,6 @@ import ./rules/pile { Pile }
 import ./rules/plan { Plan }
 import ./rules/roofs { Roof }
 import ./rules/round { Round, Seed, seed_count }
-import ./rules/save { Save }
 import ./rules/sticks { Stick }
 import ./rules/verdicts { could_fall, verdict }
 import ./sweep
@@ -25,24 +24,10 @@ import ./woods { name, names }
 
 pub type Phase = weighing | dismantling | cleared | spilled
 
-const save_key = "round"
-
-// Everyone begins with the same nest.
-const first_save = Save { roof: :bakery, seed: 15 }
-
-live saved = storage.slot(save_key, first_save, on.outside_change: take_up_saved_round())
-
-// What the browser was holding when this tab last tried to save.
-var last_stored: Text? = none
-
-pub var round = saved_round()
 var history = undo.History<Notes>.new()
 
 // Whether the question before a spill is open.
 pub var is_asking = false
-
-// By this, an open question notices another tab's change, even one that has since been undone.
-var times_replaced = 0
 
 // The reading that's on the dial.
 pub var hooked: Reading? = none
@@ -50,6 +35,7 @@ pub var hooked: Reading? = none
 // What the page has to say about the player's last move.
 pub var remark = ""
 
+pub live round = keeping.round
 pub live job = @round.job
 pub live drawing = @round.drawing
 pub live weights = @job.weights()
@@ -74,11 +60,6 @@ tested claim @round.plan.sticks.all(stick => @job.is_in_nest(stick))
 // The dial only shows a reading that a lift was spent on.
 tested claim if @hooked is some(reading) { @job.readings.has(reading) }
 
-// A tab that can save shows the browser's round. Only a save that was edited needs to be replayed.
-tested claim @saved.has_failed or @saved.value == Save.of(@round) or saved_round() == @round
-
-fn saved_round() -> Round { @saved.value.replayed() }
-
 task follow_link {
   (roof, seed) = linked_nest() else return
   if not is_at(roof, seed) { await move_to(roof, seed) }
@@ -87,43 +68,10 @@ task follow_link {
   router.replace("/")
 }
 
-// This never saves, so tabs that have moved at once both settle on the later save.
-fn take_up_saved_round() {
-  newest = saved_round()
-  if newest != @round { show(newest) }
-}
-
-fn show(take next: Round) {
-  @round = next
-  @times_replaced += 1
-  @history.clear()
-  @hooked = none
-  @remark = ""
-}
-
-// Every change to the round goes through here. A tab can miss another's save, as when it's frozen.
-// Then it only catches up, since the same click could now take a stick that it was meant to lift.
-fn make_move(move: fn()) {
-  shown = Save.of(@round)
-  @saved.read_again()
-  if Save.of(@round) != shown { return }
-  move()
-  if Save.of(@round) != shown { keep_round() }
-}
-
-// After a failed save, the slot hears no other tab. If one has saved since, their rounds have
-// parted, and this tab's mustn't replace that one.
-fn keep_round() {
-  stored = Storage.get(:local, save_key)
-  if @saved.has_failed and stored is not none and stored != @last_stored { return }
-  @last_stored = stored
-  @saved.set(Save.of(@round))
-}
-
 fn is_at(roof: Roof, seed: Seed) -> Bool { @round.roof == roof and @round.seed == seed }
 
 fn move_to(roof: Roof, seed: Seed) {
-  @saved.read_again()
+  keeping.catch_up()
   while @round.has_work_to_lose() {
     (asked_roof, asked_seed) = (@round.roof, @round.seed)
     detail = "Your readings, your drawing and your plan will be lost."
@@ -137,7 +85,7 @@ fn move_to(roof: Roof, seed: Seed) {
     }
 
     // Another tab may have changed nests meanwhile, and the answer was only about the old one.
-    @saved.read_again()
+    keeping.catch_up()
     if is_at(asked_roof, asked_seed) { break }
     if is_at(roof, seed) { return }
   }
@@ -148,7 +96,7 @@ fn move_to(roof: Roof, seed: Seed) {
 fn begin(roof: Roof, seed: Seed) {
   // Building a nest takes time, in which another tab could move.
   next = Round(roof, seed)
-  make_move(() => show(next))
+  keeping.replace_round(next)
 }
 
 pub action climb(roof: Roof) {
@@ -158,17 +106,17 @@ pub action climb(roof: Roof) {
 }
 
 pub fn choose(stick: Stick) {
-  make_move(() => match @phase {
-    :weighing => lift(stick)
-    :dismantling => pull_or_ask(stick)
+  make_move(round => match @phase {
+    :weighing => lift(edit round, stick)
+    :dismantling => pull_or_ask(edit round, stick)
     :cleared | :spilled => return
   })
 }
 
 // A stick that has been lifted already goes back on the scale for free.
-fn lift(stick: Stick) {
-  @round.job.lift(stick)
-  reading = @job.readings.first_where(it => it.stick == stick) else {
+fn lift(edit round: Round, stick: Stick) {
+  round.job.lift(stick)
+  reading = round.job.readings.first_where(it => it.stick == stick) else {
     @remark = remarks.no_lift_for(stick)
     return
   }
@@ -178,24 +126,22 @@ fn lift(stick: Stick) {
 }
 
 // This goes by what could fall, since to ask only before a real spill would give away the pile.
-fn pull_or_ask(stick: Stick) {
-  if not caution.is_called_for() { return pull(stick) }
-  at_risk = could_fall(@round, stick)
-  if at_risk.is_empty() { pull(stick) } else { ask_to_pull(stick, at_risk) }
+fn pull_or_ask(edit round: Round, stick: Stick) {
+  if not caution.is_called_for() { return pull(edit round, stick) }
+  at_risk = could_fall(round, stick)
+  if at_risk.is_empty() { pull(edit round, stick) } else { ask_to_pull(stick, at_risk) }
 }
 
 action ask_to_pull(stick: Stick, at_risk: List<Stick>) {
   skip if running
 
-  when_asked = copy @times_replaced
+  when_asked = copy keeping.times_replaced
   @is_asking = true
   is_agreed = await agrees_to_take(stick, at_risk)
   @is_asking = false
   if not is_agreed { return }
-  make_move(() => if @times_replaced == when_asked { pull(stick) })
-  if @times_replaced != when_asked {
-    @remark = remarks.changed_elsewhere
-  }
+  make_move(round => if keeping.times_replaced == when_asked { pull(edit round, stick) })
+  if keeping.times_replaced != when_asked { @remark = remarks.changed_elsewhere }
 }
 
 // A destructive question starts with the focus on "Not yet", so a stray Enter takes nothing.
@@ -211,31 +157,35 @@ fn agrees_to_take(stick: Stick, at_risk: [Stick]) -> Bool {
   )
 }
 
-fn pull(stick: Stick) {
-  @round.pull(stick)
-  after_taking([stick])
+fn pull(edit round: Round, stick: Stick) {
+  round.pull(stick)
+  after_taking(round, [stick])
 }
 
-fn after_taking(sticks: [Stick]) {
-  if @job.is_cleared() { progress.record(@round.roof, feathers.earned(@round).size) }
-  @remark = if @job.is_over() { "" } else { remarks.came_away(sticks) }
+fn after_taking(round: Round, sticks: [Stick]) {
+  if round.job.is_cleared() { progress.record(round.roof, feathers.earned(round).size) }
+  @remark = if round.job.is_over() { "" } else { remarks.came_away(sticks) }
 }
 
 pub fn follow_plan() {
-  make_move(() => {
-    already_taken = @job.taken.size
-    follow(edit @round)
-    after_taking(copy @job.taken[already_taken..])
-    if @round.plan.sticks.first() is some(next) {
-      @remark += " {remarks.stopped_the_plan(next, verdict(@round, next, []))}"
+  make_move(round => {
+    already_taken = round.job.taken.size
+    follow(edit round)
+    after_taking(round, round.job.taken[already_taken..])
+    if round.plan.sticks.first() is some(next) {
+      @remark += " {remarks.stopped_the_plan(next, verdict(round, next, []))}"
     }
   })
 }
 
-pub fn set_scale_away(is_away: Bool) { make_move(() => move_scale(is_away)) }
+pub fn set_scale_away(is_away: Bool) { make_move(round => move_scale(edit round, is_away)) }
 
-fn move_scale(is_away: Bool) {
-  @round.is_scale_away = is_away
+fn move_scale(edit round: Round, is_away: Bool) {
+  round.is_scale_away = is_away
+  forget_last_move()
+}
+
+pub fn forget_last_move() {
   @hooked = none
   @remark = ""
 }
@@ -247,32 +197,34 @@ pub fn replan(change: fn(edit Plan)) { change_notes(notes => change(edit notes.p
 // Once the round is over, the drawing and the plan stay as they were.
 fn change_notes(change: fn(edit Notes)) {
   if @job.is_over() { return }
-  make_move(() => {
-    var notes = Notes.of(@round)
+  make_move(round => {
+    var notes = Notes.of(round)
     @history.change(edit notes, it => change(edit it))
-    write(notes)
+    write(edit round, notes)
   })
 }
 
 pub fn undo_notes() {
   if @job.is_over() { return }
-  make_move(() => if step_back(edit @history, @round) is some(notes) { write(notes) })
+  make_move(round => if step_back(edit @history, round) is some(notes) { write(edit round, notes) })
 }
 
-fn write(notes: Notes) {
-  @round.drawing = notes.drawing
-  @round.plan = notes.plan
+pub fn forget_history() { @history.clear() }
+
+fn write(edit round: Round, notes: Notes) {
+  round.drawing = notes.drawing
+  round.plan = notes.plan
 }
 
-pub fn ask_for_hint() { make_move(() => give_hint()) }
+pub fn ask_for_hint() { make_move(round => give_hint(edit round)) }
 
 // Choosing a stick lifts it or takes it by where the scale is, so a hint has to allow for that.
-fn give_hint() {
-  @round.had_hint = true
-  advice = advise(@round, @phase == :weighing)
+fn give_hint(edit round: Round) {
+  round.had_hint = true
+  advice = advise(round, @phase == :weighing)
   match advice {
     :lift_ribbon(_) | :lift_in_doubt(_, _) if @phase == :dismantling => {
-      move_scale(false)
+      move_scale(edit round, false)
       @remark = remarks.hint_with_scale_back(advice)
     }
     :pull(_, _) if @phase == :weighing => @remark = remarks.hint_to_dismantle_first(advice)
