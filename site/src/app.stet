@@ -7,7 +7,9 @@ import ./caution
 import ./controls { Controls }
 import ./help { Help }
 import ./keeping
+import ./leaving
 import ./notebook/notebook { Notebook }
+import ./notebook/writing
 import ./play
 import ./progress
 import ./question { Questions }
@@ -34,9 +36,9 @@ claim never uses Save.replayed except [keeping.saved_round]
 claim never uses advise except [play.give_hint]
 
 // A nest with work on it is only replaced if the player has agreed to that.
-claim never uses Round.new except [play.begin, Save.replayed]
+claim never uses Round.new except [leaving.begin, Save.replayed]
 
-claim before play.begin(_, _) {
+claim before leaving.begin(_, _) {
   Round.has_work_to_lose returned false or dialog.confirm returned true
 }
 
@@ -47,7 +49,7 @@ claim never uses Job.pull except [play.pull, play.follow_plan, Save.replayed]
 claim before play.pull(_, stick) {
   caution.is_called_for returned false
     or could_fall(_, stick) returned []
-    or play.agrees_to_take(stick, _) returned true
+    or question.agrees_to_take(stick, _) returned true
 }
 
 // Every question is kept on the screen, and clear of the finger.
@@ -70,7 +72,7 @@ view Page() {
 
   fn run(command: Command) {
     match command {
-      :undo => play.undo_notes()
+      :undo => writing.undo_last_change()
       :help => @shows_help = true
     }
   }

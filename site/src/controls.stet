@@ -1,6 +1,7 @@
 // What to do next, and the buttons for it.
 import icons { Icon }
 import ./caution
+import ./leaving
 import ./links
 import ./play
 import ./rules/feathers { Feather, earned }
@@ -99,14 +100,14 @@ view Buttons() {
         "Follow the plan"
       </button>
     }
-    :spilled => <button class="primary" on.click={play.climb(play.round.roof)}>
+    :spilled => <button class="primary" on.click={leaving.climb(play.round.roof)}>
       "Try another nest"
     </button>
     :cleared => {
       if play.round.roof.next() is some(next) {
-        <button class="primary" on.click={play.climb(next)}>"On to the {next.title}"</button>
+        <button class="primary" on.click={leaving.climb(next)}>"On to the {next.title}"</button>
       }
-      <button on.click={play.climb(play.round.roof)}>"Try another nest"</button>
+      <button on.click={leaving.climb(play.round.roof)}>"Try another nest"</button>
     }
   }
 }

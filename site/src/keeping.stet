@@ -1,5 +1,6 @@
 // Keeps the round. The browser has just one, so this saves each move and takes up other tabs'.
 import storage
+import ./notebook/writing
 import ./play
 import ./rules/round { Round }
 import ./rules/save { Save }
@@ -60,7 +61,7 @@ fn take_up_saved_round() {
 fn forget_replaced_round() {
   @times_replaced += 1
   play.forget_last_move()
-  play.forget_history()
+  writing.forget_history()
 }
 
 // After a failed save, the slot hears no other tab. If one has saved since, their rounds have

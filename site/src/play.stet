@@ -1,10 +1,6 @@
 // The round that's being played, and all that the player can do to it.
-import router
-import extra/undo
-import widgets/dialog
 import ./caution
 import ./keeping { make_move }
-import ./links { linked_nest }
 import ./progress
 import ./question
 import ./remarks
@@ -12,19 +8,12 @@ import ./rules/advice { advise }
 import ./rules/feathers
 import ./rules/following { follow }
 import ./rules/nest { Reading }
-import ./rules/notes { Notes, has_step_back, step_back }
-import ./rules/pile { Pile }
-import ./rules/plan { Plan }
-import ./rules/roofs { Roof }
-import ./rules/round { Round, Seed, seed_count }
+import ./rules/round { Round }
 import ./rules/sticks { Stick }
 import ./rules/verdicts { could_fall, verdict }
 import ./sweep
-import ./woods { name, names }
 
 pub type Phase = weighing | dismantling | cleared | spilled
-
-var history = undo.History<Notes>.new()
 
 // Whether the question before a spill is open.
 pub var is_asking = false
@@ -39,7 +28,6 @@ pub live round = keeping.round
 pub live job = @round.job
 pub live drawing = @round.drawing
 pub live weights = @job.weights()
-pub live can_undo = has_step_back(copy @history, @round)
 
 pub live phase: Phase = if @job.spilled_by is not none {
   :spilled
@@ -59,51 +47,6 @@ tested claim @round.plan.sticks.all(stick => @job.is_in_nest(stick))
 
 // The dial only shows a reading that a lift was spent on.
 tested claim if @hooked is some(reading) { @job.readings.has(reading) }
-
-task follow_link {
-  (roof, seed) = linked_nest() else return
-  if not is_at(roof, seed) { await move_to(roof, seed) }
-
-  // If the link stayed in the address, a reload would go back to its nest from a later one.
-  router.replace("/")
-}
-
-fn is_at(roof: Roof, seed: Seed) -> Bool { @round.roof == roof and @round.seed == seed }
-
-fn move_to(roof: Roof, seed: Seed) {
-  keeping.catch_up()
-  while @round.has_work_to_lose() {
-    (asked_roof, asked_seed) = (@round.roof, @round.seed)
-    detail = "Your readings, your drawing and your plan will be lost."
-    if not await question.ask(
-      "Leave this nest?",
-      detail: detail,
-      accept: "Leave",
-      decline: "Stay",
-    ) {
-      return
-    }
-
-    // Another tab may have changed nests meanwhile, and the answer was only about the old one.
-    keeping.catch_up()
-    if is_at(asked_roof, asked_seed) { break }
-    if is_at(roof, seed) { return }
-  }
-
-  begin(roof, seed)
-}
-
-fn begin(roof: Roof, seed: Seed) {
-  // Building a nest takes time, in which another tab could move.
-  next = Round(roof, seed)
-  keeping.replace_round(next)
-}
-
-pub action climb(roof: Roof) {
-  skip if running
-
-  await move_to(roof, Random.below(seed_count))
-}
 
 pub fn choose(stick: Stick) {
   make_move(round => match @phase {
@@ -137,24 +80,11 @@ action ask_to_pull(stick: Stick, at_risk: List<Stick>) {
 
   when_asked = copy keeping.times_replaced
   @is_asking = true
-  is_agreed = await agrees_to_take(stick, at_risk)
+  is_agreed = await question.agrees_to_take(stick, at_risk)
   @is_asking = false
   if not is_agreed { return }
   make_move(round => if keeping.times_replaced == when_asked { pull(edit round, stick) })
   if keeping.times_replaced != when_asked { @remark = remarks.changed_elsewhere }
-}
-
-// A destructive question starts with the focus on "Not yet", so a stray Enter takes nothing.
-fn agrees_to_take(stick: Stick, at_risk: [Stick]) -> Bool {
-  claim if result { dialog.confirm returned true }
-
-  await question.ask(
-    "Take {name(stick)}?",
-    detail: "{names(at_risk)} could fall, going by your notebook.",
-    accept: "Take it",
-    decline: "Not yet",
-    is_destructive: true,
-  )
 }
 
 fn pull(edit round: Round, stick: Stick) {
@@ -188,32 +118,6 @@ fn move_scale(edit round: Round, is_away: Bool) {
 pub fn forget_last_move() {
   @hooked = none
   @remark = ""
-}
-
-pub fn redraw(next: Pile) { change_notes(notes => notes.drawing = copy next) }
-
-pub fn replan(change: fn(edit Plan)) { change_notes(notes => change(edit notes.plan)) }
-
-// Once the round is over, the drawing and the plan stay as they were.
-fn change_notes(change: fn(edit Notes)) {
-  if @job.is_over() { return }
-  make_move(round => {
-    var notes = Notes.of(round)
-    @history.change(edit notes, it => change(edit it))
-    write(edit round, notes)
-  })
-}
-
-pub fn undo_notes() {
-  if @job.is_over() { return }
-  make_move(round => if step_back(edit @history, round) is some(notes) { write(edit round, notes) })
-}
-
-pub fn forget_history() { @history.clear() }
-
-fn write(edit round: Round, notes: Notes) {
-  round.drawing = notes.drawing
-  round.plan = notes.plan
 }
 
 pub fn ask_for_hint() { make_move(round => give_hint(edit round)) }

@@ -1,7 +1,9 @@
 // Yes-or-no questions. One opens on the screen, with its answers clear of the press that raised it.
 import widgets/dialog
 import ./point { Point }
+import ./rules/sticks { Stick }
 import ./sight { Display, Sight }
+import ./woods { name, names }
 
 type Place = middle | foot | head
 
@@ -16,6 +18,28 @@ var sight = Sight { width: least_room, height: least_room }
 
 // The press that raised the question, as a spot on the screen, which no pan or zoom moves.
 var finger = Point { x: 0.0, y: 0.0 }
+
+pub fn agrees_to_leave() -> Bool {
+  await ask(
+    "Leave this nest?",
+    detail: "Your readings, your drawing and your plan will be lost.",
+    accept: "Leave",
+    decline: "Stay",
+  )
+}
+
+// A destructive question starts with the focus on "Not yet", so a stray Enter takes nothing.
+pub fn agrees_to_take(stick: Stick, at_risk: [Stick]) -> Bool {
+  claim if result { dialog.confirm returned true }
+
+  await ask(
+    "Take {name(stick)}?",
+    detail: "{names(at_risk)} could fall, going by your notebook.",
+    accept: "Take it",
+    decline: "Not yet",
+    is_destructive: true,
+  )
+}
 
 pub fn ask(
   title: Str,

@@ -1,5 +1,6 @@
 // The row of roofs to choose from.
 import icons { Icon }
+import ./leaving
 import ./play
 import ./progress
 import ./rules/feathers { Feather }
@@ -20,7 +21,7 @@ view House(roof: Roof) {
     aria-description="{roof.sticks} sticks, {won.with_noun("feather", "feathers")} won"
     aria-current={roof == play.round.roof}
     data-tip="{roof.sticks} sticks and {roof.lifts.with_noun("lift", "lifts")}"
-    on.click={play.climb(roof)}
+    on.click={leaving.climb(roof)}
   >
     {roof.title}
     <span class="feathers">

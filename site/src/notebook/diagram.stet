@@ -3,6 +3,7 @@ import browser
 import viewport
 import ./layout { Layout, Line, Paper, token_height, token_width }
 import ./pencil
+import ./writing
 import ../play
 import ../point { Point }
 import ../rules/pile { Pile }
@@ -76,7 +77,7 @@ pub view Sketchpad() {
 
   fn rub_out(point: Point) {
     cancel()
-    if @picture.line_at(point) is some(crossing) { play.redraw(play.drawing.without(crossing)) }
+    if @picture.line_at(point) is some(crossing) { writing.redraw(play.drawing.without(crossing)) }
   }
 
   aimed_at = if @hover is some(point) { @picture.line_at(point) } else { none }

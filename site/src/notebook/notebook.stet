@@ -3,6 +3,7 @@ import widgets/tabs
 import ./diagram { Diagram, Sketchpad }
 import ./planner { Planner }
 import ./readings { Readings }
+import ./writing
 import ../play
 import ../rules/pile { Pile }
 
@@ -28,13 +29,13 @@ pub view Notebook() {
 }
 
 view Erasers() {
-  <button class="ghost small" disabled={not play.can_undo} on.click={play.undo_notes()}>
+  <button class="ghost small" disabled={not writing.can_undo} on.click={writing.undo_last_change()}>
     "Undo"
   </button>
   <button
     class="ghost small"
     disabled={play.drawing.crossings.is_empty()}
-    on.click={play.redraw(Pile())}
+    on.click={writing.redraw(Pile())}
   >
     "Clear"
   </button>

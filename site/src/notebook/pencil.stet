@@ -1,5 +1,6 @@
 // Changes to the drawing, with a reason for any that can't be made.
 import widgets/toasts
+import ./writing
 import ../play
 import ../rules/pile { Crossing }
 import ../rules/sticks { Bundle, Stick }
@@ -12,9 +13,9 @@ pub fn toggle(upper: Stick, lower: Stick) {
   if next.between(upper, lower) is some(middle) {
     toasts.show("You've drawn {name(upper)} on {name(lower)} through {name(middle)}.")
   } else if next.rests_on(upper, lower) {
-    play.redraw(next.without(crossing))
+    writing.redraw(next.without(crossing))
   } else if next.add(crossing) {
-    play.redraw(next)
+    writing.redraw(next)
   } else {
     toasts.show("You've drawn {name(lower)} on {name(upper)}, and sticks never rest in a circle.")
   }
@@ -23,7 +24,7 @@ pub fn toggle(upper: Stick, lower: Stick) {
 pub fn draw_load(stick: Stick, load: Bundle) {
   next = play.drawing.with_load(stick, load)
   if next.load(stick) == load {
-    play.redraw(next)
+    writing.redraw(next)
   } else {
     toasts.show("That sum doesn't fit with the other lines that you've drawn.")
   }

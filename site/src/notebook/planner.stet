@@ -1,6 +1,7 @@
 // The player's plan, with a verdict on each stick in it.
 import icons { Icon }
 import extra/sortable { Sortable }
+import ./writing
 import ../play
 import ../rules/sticks { Stick }
 import ../rules/verdicts { Verdict, verdict }
@@ -31,8 +32,8 @@ pub view Planner() {
         <button
           class="ghost small"
           aria-label="Undo the last change"
-          disabled={not play.can_undo}
-          on.click={play.undo_notes()}
+          disabled={not writing.can_undo}
+          on.click={writing.undo_last_change()}
         >
           "Undo"
         </button>
@@ -54,7 +55,7 @@ pub view Planner() {
         id={step => step.stick}
         name={step => name(step.stick)}
         label="Planned sticks"
-        on.move={play.replan(plan => plan.move(value.id, value.to.index))}
+        on.move={writing.replan(plan => plan.move(value.id, value.to.index))}
       >
         view row(step) { <Row step={step}/> }
       </Sortable>
@@ -70,14 +71,14 @@ view Pick(stick: Stick) {
     aria-label="Plan {name(stick)}"
     aria-pressed={is_planned}
     disabled={not play.job.is_in_nest(stick)}
-    on.click={if is_planned { play.replan(plan => plan.remove(stick)) } else { add(stick) }}
+    on.click={if is_planned { writing.replan(plan => plan.remove(stick)) } else { add(stick) }}
   >
     <b style.background-color={wood(stick).color}>{wood(stick).letter}</b>
   </button>
 }
 
 fn add(stick: Stick) {
-  play.replan(plan => plan.add(stick))
+  writing.replan(plan => plan.add(stick))
   Window.scroll_into_view("step-{stick}")
 }
 
@@ -94,7 +95,7 @@ view Row(step: Step) {
       <button
         class="ghost icon"
         aria-label="Remove {name(step.stick)} from the plan"
-        on.click={play.replan(plan => plan.remove(step.stick))}
+        on.click={writing.replan(plan => plan.remove(step.stick))}
       >
         <Icon name={icons.x}/>
       </button>
