@@ -29,8 +29,18 @@ with Display = BrowserDisplay {}
 // nest again, by trying a move on a copy of the job, or by replaying a save that it has made up.
 claim never uses build except [Round.new]
 claim never uses Job.lift except [play.choose, Save.replayed]
-claim never uses Job.pull except [play.choose, play.follow_plan, Save.replayed]
+claim never uses Job.pull except [play.take_by_hand, play.follow_plan, Save.replayed]
+claim never uses play.take_by_hand except [play.choose]
 claim never uses Save.replayed except [keeping.saved_round]
+
+// With the switch on, a stick is taken by hand only if nothing could fall, or if the player has
+// just agreed to take that very stick. The only other move that takes one is following the plan,
+// which never spills the nest.
+claim before play.take_by_hand(_, stick) {
+  caution.is_called_for returned false
+    or could_fall(_, stick) returned []
+    or question.agrees_to_take(stick, _) returned true
+}
 
 // Advice comes only from the call that gives up the feather for no hints.
 claim never uses advise except [play.give_hint]
@@ -40,16 +50,6 @@ claim never uses Round.new except [leaving.begin, Save.replayed]
 
 claim before leaving.begin(_, _) {
   Round.has_work_to_lose returned false or dialog.confirm returned true
-}
-
-// With the switch on, a stick is taken by hand only if nothing could fall, or if the player has
-// just agreed to take that very stick. Following the plan never spills the nest.
-claim never uses Job.pull except [play.pull, play.follow_plan, Save.replayed]
-
-claim before play.pull(_, stick) {
-  caution.is_called_for returned false
-    or could_fall(_, stick) returned []
-    or question.agrees_to_take(stick, _) returned true
 }
 
 // Every question is kept on the screen, and clear of the finger.

@@ -1,4 +1,4 @@
-// The round that's being played, and all that the player can do to it.
+// The round as the page shows it, and the moves on the nest: lifting, taking and asking for a hint.
 import ./caution
 import ./keeping { make_move }
 import ./progress
@@ -51,7 +51,12 @@ tested claim if @hooked is some(reading) { @job.readings.has(reading) }
 pub fn choose(stick: Stick) {
   make_move(round => match @phase {
     :weighing => lift(edit round, stick)
-    :dismantling => pull_or_ask(edit round, stick)
+    :dismantling => {
+      // This goes by what could fall, since to ask only before a real spill would give away the
+      // pile.
+      at_risk = if caution.is_called_for() { could_fall(round, stick) } else { [] }
+      if at_risk.is_empty() { take_by_hand(edit round, stick) } else { ask_to_take(stick, at_risk) }
+    }
     :cleared | :spilled => return
   })
 }
@@ -68,14 +73,7 @@ fn lift(edit round: Round, stick: Stick) {
   @remark = remarks.weighed(reading, @weights[stick])
 }
 
-// This goes by what could fall, since to ask only before a real spill would give away the pile.
-fn pull_or_ask(edit round: Round, stick: Stick) {
-  if not caution.is_called_for() { return pull(edit round, stick) }
-  at_risk = could_fall(round, stick)
-  if at_risk.is_empty() { pull(edit round, stick) } else { ask_to_pull(stick, at_risk) }
-}
-
-action ask_to_pull(stick: Stick, at_risk: List<Stick>) {
+action ask_to_take(stick: Stick, at_risk: List<Stick>) {
   skip if running
 
   when_asked = copy keeping.times_replaced
@@ -83,18 +81,14 @@ action ask_to_pull(stick: Stick, at_risk: List<Stick>) {
   is_agreed = await question.agrees_to_take(stick, at_risk)
   @is_asking = false
   if not is_agreed { return }
-  make_move(round => if keeping.times_replaced == when_asked { pull(edit round, stick) })
+  make_move(round => if keeping.times_replaced == when_asked { take_by_hand(edit round, stick) })
   if keeping.times_replaced != when_asked { @remark = remarks.changed_elsewhere }
 }
 
-fn pull(edit round: Round, stick: Stick) {
+// The rules call this a pull, since the stick is only taken if it doesn't spill the nest.
+fn take_by_hand(edit round: Round, stick: Stick) {
   round.pull(stick)
   after_taking(round, [stick])
-}
-
-fn after_taking(round: Round, sticks: [Stick]) {
-  if round.job.is_cleared() { progress.record(round.roof, feathers.earned(round).size) }
-  @remark = if round.job.is_over() { "" } else { remarks.came_away(sticks) }
 }
 
 pub fn follow_plan() {
@@ -106,6 +100,11 @@ pub fn follow_plan() {
       @remark += " {remarks.stopped_the_plan(next, verdict(round, next, []))}"
     }
   })
+}
+
+fn after_taking(round: Round, sticks: [Stick]) {
+  if round.job.is_cleared() { progress.record(round.roof, feathers.earned(round).size) }
+  @remark = if round.job.is_over() { "" } else { remarks.came_away(sticks) }
 }
 
 pub fn set_scale_away(is_away: Bool) { make_move(round => move_scale(edit round, is_away)) }
