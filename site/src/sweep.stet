@@ -33,8 +33,8 @@ table later_lesson(roof: Roof) -> Str {
 pub fn hint(advice: Advice) -> Text {
   match advice {
     :lift_ribbon(stick) => "Lift {name(stick)}, which has a ribbon."
-    :lift_in_doubt(stick, rival) =>
-      "Lift {name(stick)}. It isn't clear yet whether it's above or below {name(rival)}."
+    :lift_in_doubt(stick, other) =>
+      "Lift {name(stick)}. It isn't clear yet whether it's above or below {name(other)}."
     :draw(stick, load) if load.sticks() == [stick] =>
       "Nothing came up with {name(stick)}, so rub out what you've drawn on it."
     :draw(stick, load) => "Only {names(load.sticks().filter(it => it != stick))} can have come up with {name(stick)}. Draw that."

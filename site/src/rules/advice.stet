@@ -1,13 +1,14 @@
 // What the chimney sweep would do next. He knows only what the player does.
-import ./clues { Clue, are_enough, are_true_of, deduce, safe_stick }
-import ./doubts { are_clues_to, is_possible, real_rival }
+import ./clues { Clue, are_enough, are_true_of, safe_stick }
+import ./doubts { is_possible, find_real_doubt }
+import ./evidence { clues_of }
 import ./job { Job }
 import ./round { Round }
 import ./sticks { Bundle, Stick }
 
 pub type Advice =
   | lift_ribbon(stick: Stick)
-  | lift_in_doubt(stick: Stick, rival: Stick)
+  | lift_in_doubt(stick: Stick, other: Stick)
   | draw(stick: Stick, load: Bundle)
   | pull(stick: Stick, came_up_with: List<Stick>)
   | guess
@@ -64,14 +65,6 @@ pub spec fn is_sound_reason(job: Job, stick: Stick, lifts: [Stick]) -> Bool {
     }
 }
 
-pub fn clues_of(job: Job) -> List<Clue> {
-  claim are_true_of(result, job.hidden().pile)
-  claim every clue in result { job.is_lifted(clue.stick) }
-  claim are_clues_to(result, job.weights(), job.readings)
-
-  deduce(job.weights(), job.readings)
-}
-
 // A stick that's safe to take, and the lifts that it's sure to have come up in.
 fn certainly_free(job: Job, known: [Clue]) -> (Stick, List<Stick>)? {
   proved require are_true_of(known, job.hidden().pile)
@@ -109,7 +102,7 @@ fn next_lift(round: Round, known: [Clue]) -> Advice? {
 
   for stick in sticks {
     if round.job.can_lift(stick)
-        and real_rival(round.job.weights(), round.job.readings, known, stick) is some(other) {
+        and find_real_doubt(round.job.weights(), round.job.readings, known, stick) is some(other) {
       return :lift_in_doubt(stick, other)
     }
   }

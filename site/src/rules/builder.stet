@@ -1,6 +1,8 @@
 // Builds nests at random, and keeps only those that can be moved without luck.
 import random { Rng }
-import ./clues { Clue, are_enough, are_true_of, could_rest_on, cross_checked, is_safe_order, rival }
+import ./clues {
+  Clue, are_enough, are_true_of, could_rest_on, cross_checked, find_doubt, is_safe_order,
+}
 import ./fairness { is_in_doubt, is_sure, might_rest_on, needs_no_luck, reads_alike }
 import ./nest { Nest }
 import ./pile { Crossing, Pile }
@@ -81,7 +83,7 @@ fn suits(roof: Roof, nest: Nest, ribbons: [Stick]) -> Bool {
 
   var every_clue = List<Clue>()
   for at, stick in nest.sticks() {
-    invariant every_clue.size == at and are_clues_to(every_clue, nest)
+    invariant every_clue.size == at and is_clue_table_of(every_clue, nest)
 
     clue = Clue.of(nest.weights, nest.reading(stick))
     if clue.ways.size > roof.most_ways { return false }
@@ -92,8 +94,9 @@ fn suits(roof: Roof, nest: Nest, ribbons: [Stick]) -> Bool {
   has_twist and is_fair(nest, every_clue, ribbons, roof.lifts - roof.ribbons)
 }
 
-// Each stick's clue is true of any nest in which that stick reads as it does in this one.
-spec fn are_clues_to(every_clue: [Clue], nest: Nest) -> Bool {
+// Each stick's clue is at its index, and is true of any nest in which that stick reads as it does
+// in this one.
+spec fn is_clue_table_of(every_clue: [Clue], nest: Nest) -> Bool {
   every at, clue in every_clue {
     clue.stick == at and every other: Nest {
       if other.weights == nest.weights and other.reading(clue.stick) == nest.reading(clue.stick) {
@@ -105,7 +108,7 @@ spec fn are_clues_to(every_clue: [Clue], nest: Nest) -> Bool {
 
 // Whether the lifts are sure to be enough, whichever sticks in doubt the player goes on to lift.
 fn is_fair(nest: Nest, every_clue: [Clue], lifted: [Stick], spare: Size) -> Bool {
-  proved require every_clue.size == nest.weights.size and are_clues_to(every_clue, nest)
+  proved require every_clue.size == nest.weights.size and is_clue_table_of(every_clue, nest)
   claim if result { needs_no_luck(nest, lifted, spare) }
 
   sticks = nest.sticks()
@@ -113,7 +116,7 @@ fn is_fair(nest: Nest, every_clue: [Clue], lifted: [Stick], spare: Size) -> Bool
   known = cross_checked(chosen)
 
   // The clues are true of every nest that reads alike. So an order that they call safe is sure, and
-  // a stick that's really in doubt has a rival.
+  // they leave in doubt any stick that really is.
   prove every other: Nest {
     if reads_alike(nest, other, lifted) { are_true_of(chosen, other.pile) }
   }
@@ -130,7 +133,7 @@ fn is_fair(nest: Nest, every_clue: [Clue], lifted: [Stick], spare: Size) -> Bool
 
   if are_enough(known, sticks) { return true }
   choices =
-    sticks.filter(stick => not lifted.has(stick) and rival(known, stick, sticks) is not none)
+    sticks.filter(stick => not lifted.has(stick) and find_doubt(known, stick, sticks) is not none)
   prove every stick: Stick {
     if not lifted.has(stick) and is_in_doubt(nest, lifted, stick) { choices.has(stick) }
   }

@@ -15,7 +15,7 @@ test "lifting the ribbons and then any sticks in doubt is always enough" {
   rng.shuffle(edit whims)
   for stick in ribbons { job.lift(stick) }
   for stick in whims {
-    if rival(deduce(nest.weights, job.readings), stick, whims) is not none { job.lift(stick) }
+    if find_doubt(deduce(nest.weights, job.readings), stick, whims) is not none { job.lift(stick) }
   }
 
   known = deduce(nest.weights, job.readings)

@@ -163,8 +163,8 @@ pub spec fn is_safe_order(clues: [Clue], sticks: [Stick], order: [Stick]) -> Boo
   }
 }
 
-// A stick is in doubt while it has a rival, which could be either on it or under it.
-pub fn rival(clues: [Clue], stick: Stick, sticks: [Stick]) -> Stick? {
+// A stick is in doubt while another could be either on it or under it. This finds that other.
+pub fn find_doubt(clues: [Clue], stick: Stick, sticks: [Stick]) -> Stick? {
   claim (result is not none) == any other in sticks {
     could_rest_on(clues, other, stick) and could_rest_on(clues, stick, other)
   }

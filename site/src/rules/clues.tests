@@ -15,8 +15,8 @@ test "a sum can have several ways, and another reading picks the true one" {
 
 test "sticks that always came up together are in doubt until a lift parts them" {
   nest = diamond()
-  expect rival(clues_after(nest, [0]), 1, nest.sticks()) == 2
-  expect rival(clues_after(nest, [0]), 0, nest.sticks()) is none
+  expect find_doubt(clues_after(nest, [0]), 1, nest.sticks()) == 2
+  expect find_doubt(clues_after(nest, [0]), 0, nest.sticks()) is none
   expect not are_enough(clues_after(nest, [0]), nest.sticks())
   expect are_enough(clues_after(nest, [0, 1]), nest.sticks())
   expect safe_stick(clues_after(nest, [0, 1]), nest.sticks()) == 3

@@ -17,7 +17,12 @@ pub spec fn is_possible(weights: Weights, readings: [Reading], upper: Stick, low
 }
 
 // A stick that could really be either on this one or under it.
-pub fn real_rival(weights: Weights, readings: [Reading], known: [Clue], stick: Stick) -> Stick? {
+pub fn find_real_doubt(
+  weights: Weights,
+  readings: [Reading],
+  known: [Clue],
+  stick: Stick,
+) -> Stick? {
   claim if result is some(other) {
     is_possible(weights, readings, stick, other) and is_possible(weights, readings, other, stick)
   }

@@ -1,6 +1,6 @@
 // Checks the player's reasoning about a stick. It knows only what the player does.
-import ./advice { clues_of }
 import ./doubts { can_imagine, gives, is_possible }
+import ./evidence { clues_of }
 import ./job { Job }
 import ./nest { Reading }
 import ./round { Round }
