@@ -13,6 +13,17 @@ pub type Verdict =
   | check_sums(rivals: List<Stick>)
   | safe
 
+// The ways in which a rival can be at fault, in the order that a verdict looks for them.
+type Fault = drawn_on_it | not_ruled_out | could_be_on_it
+
+fn verdict_for(fault: Fault, take rivals: List<Stick>) -> Verdict {
+  match fault {
+    :drawn_on_it => :blocked(rivals)
+    :not_ruled_out => :unsure(rivals)
+    :could_be_on_it => :check_sums(rivals)
+  }
+}
+
 pub spec fn Verdict.named(self) -> List<Stick> {
   match self {
     :blocked(rivals) | :unsure(rivals) | :check_sums(rivals) => rivals
@@ -50,18 +61,15 @@ pub fn verdict(round: Round, stick: Stick, earlier: [Stick]) -> Verdict {
     }
   }
 
-  (weights, readings) = (round.job.weights(), round.job.readings)
-  rivals = round.job.sticks()
-    .filter(it => it != stick and round.job.is_in_nest(it) and not earlier.has(it))
-  prove every other: Stick { rivals.has(other) == is_rival(job, other, stick, earlier) }
-  blocking = rivals.filter(rival => round.drawing.rests_on(rival, stick))
-  if not blocking.is_empty() { return :blocked(blocking) }
-  open = rivals.filter(rival => not readings.any(card => rules_out(round, card, rival, stick)))
-  if not open.is_empty() { return :unsure(open) }
-  known = clues_of(round.job)
-  lurking = rivals.filter(rival => can_imagine(weights, readings, known, rival, stick))
-  prove gives(job.hidden(), weights, readings)
-  if lurking.is_empty() { :safe } else { :check_sums(lurking) }
+  rivals = rivals_of(round.job, stick, earlier)
+  for at, fault in Fault.all {
+    invariant every rival in rivals { has_none_of(round, rival, stick, at) }
+
+    named = at_fault(round, stick, rivals, fault)
+    if not named.is_empty() { return verdict_for(fault, named) }
+  }
+
+  :safe
 }
 
 // The sticks that could fall if this one were taken now, as far as the player has worked out. A
@@ -84,15 +92,18 @@ pub fn could_fall(round: Round, stick: Stick) -> List<Stick> {
   }
 
   if not round.job.is_in_nest(stick) { return [] }
-  (weights, readings, known) = (round.job.weights(), round.job.readings, clues_of(round.job))
-  prove gives(job.hidden(), weights, readings)
-  round.job.sticks().filter(rival => {
-    rival != stick
-      and round.job.is_in_nest(rival)
-      and (round.drawing.rests_on(rival, stick)
-        or not readings.any(card => rules_out(round, card, rival, stick))
-        or can_imagine(weights, readings, known, rival, stick))
-  })
+  rivals = rivals_of(round.job, stick, [])
+  var faultless = copy rivals
+  for at, fault in Fault.all {
+    invariant every rival: Stick {
+      faultless.has(rival) == (rivals.has(rival) and has_none_of(round, rival, stick, at))
+    }
+
+    named = at_fault(round, stick, faultless, fault)
+    faultless.retain(rival => not named.has(rival))
+  }
+
+  rivals.filter(rival => not faultless.has(rival))
 }
 
 // Nothing could fall just when the stick is Safe at the head of the plan.
@@ -105,6 +116,32 @@ pub proof fn only_a_safe_stick_risks_nothing(round: Round, stick: Stick) {
   if at_risk.first() is some(rival) { prove at_risk.has(rival) and not named.is_empty() }
 }
 
+// A stick's rivals are the others that would still be in the nest at its turn.
+fn rivals_of(job: Job, stick: Stick, earlier: [Stick]) -> List<Stick> {
+  claim every other: Stick { result.has(other) == is_rival(job, other, stick, earlier) }
+
+  job.sticks().filter(other => other != stick and job.is_in_nest(other) and not earlier.has(other))
+}
+
+// Those of these rivals that have this fault.
+fn at_fault(round: Round, stick: Stick, rivals: [Stick], fault: Fault) -> List<Stick> {
+  claim every rival: Stick {
+    result.has(rival) == (rivals.has(rival) and has_fault(round, rival, stick, fault))
+  }
+
+  (weights, readings) = (round.job.weights(), round.job.readings)
+  match fault {
+    :drawn_on_it => rivals.filter(rival => round.drawing.rests_on(rival, stick))
+    :not_ruled_out =>
+      rivals.filter(rival => not readings.any(card => rules_out(round, card, rival, stick)))
+    :could_be_on_it => {
+      known = clues_of(round.job)
+      prove gives(round.job.hidden(), weights, readings)
+      rivals.filter(rival => can_imagine(weights, readings, known, rival, stick))
+    }
+  }
+}
+
 fn rules_out(round: Round, card: Reading, rival: Stick, stick: Stick) -> Bool {
   load = round.drawing.load(card.stick)
   load.weight(round.job.weights()) == card.total
@@ -114,6 +151,21 @@ fn rules_out(round: Round, card: Reading, rival: Stick, stick: Stick) -> Bool {
 
 spec fn is_rival(job: Job, other: Stick, stick: Stick, earlier: [Stick]) -> Bool {
   other != stick and job.is_in_nest(other) and not earlier.has(other)
+}
+
+spec fn has_fault(round: Round, rival: Stick, stick: Stick, fault: Fault) -> Bool {
+  match fault {
+    :drawn_on_it => round.drawing.rests_on(rival, stick)
+    :not_ruled_out => not is_ruled_out(round, rival, stick)
+    :could_be_on_it => is_possible(round.job.weights(), round.job.readings, rival, stick)
+  }
+}
+
+// The rival has none of the first `count` faults.
+spec fn has_none_of(round: Round, rival: Stick, stick: Stick, count: Int) -> Bool {
+  every fault: Fault {
+    Int(fault) >= count or not has_fault(round, rival, stick, fault)
+  }
 }
 
 // Some card adds up, has the stick hooked or marked, and doesn't have the rival marked.
