@@ -1,34 +1,14 @@
 // "Ask before a spill". Its tests with several tabs are in keeping.tests.
 import test_tabs { BrowserTab, css, open_blank_tab, open_tab, wait }
-import ./notebook/planner { click_each, open_marked_mill, open_misread_inn, order_in, plan }
+import ./testing/devices { open_phone, scroll_to_top }
+import ./testing/nests { bakery, mark_bakery, open_marked_mill, open_misread_inn }
+import ./testing/shown { order_in, question_in, spill_question }
+import ./testing/steps { click_each, plan_each, switch }
 
 with test_tabs
 
-pub const switch = "Ask before a spill"
-
-// The open question's title and detail, or nothing.
-pub fn question_in(tab: BrowserTab) -> List<Text> { tab.texts(css("dialog h2, dialog h2 + p")) }
-
-pub fn question(stick: Str, at_risk: Str) -> List<Text> {
-  ["Take {stick}?", "{at_risk} could fall, going by your notebook."]
-}
-
-pub fn open_phone(address: Str, width: Int = 390, height: Int = 800) -> BrowserTab {
-  tab = open_blank_tab()
-  tab.add_touch_screen()
-  tab.resize(width, height)
-  tab.visit(address)
-  tab
-}
-
-fn open_marked_bakery() -> BrowserTab {
-  tab = open_tab("/?roof=bakery&nest=15")
-  click_each(tab, ["Lift Birch", "Alder on Birch", "Dismantle the nest", switch])
-  tab
-}
-
 test "the switch comes with the scale away, and while it's off nothing is asked" {
-  tab = open_tab("/?roof=bakery&nest=15")
+  tab = open_tab(bakery)
   expect not tab.is_visible(switch)
   tab.click("Dismantle the nest")
   expect tab.is_visible(switch) and not tab.is_checked(switch)
@@ -38,11 +18,12 @@ test "the switch comes with the scale away, and while it's off nothing is asked"
 }
 
 test "Not yet, Escape and Enter cost nothing, and Safe sticks come away at once" {
-  tab = open_marked_bakery()
+  tab = open_tab(bakery)
+  mark_bakery(tab)
   (shown, kept) = (tab.screen(), tab.stored(:local, "round"))
   for key in [none, some("escape"), some("enter")] {
     tab.click("Take Birch")
-    expect question_in(tab) == question("Birch", "Alder")
+    expect question_in(tab) == spill_question("Birch", "Alder")
     if key is some(pressed) { tab.press(pressed) } else { tab.click("Not yet") }
     expect tab.is_visible("3 sticks to go") and tab.is_visible("Back to the scale")
     expect tab.screen() == shown and tab.stored(:local, "round") == kept
@@ -59,7 +40,7 @@ test "Not yet, Escape and Enter cost nothing, and Safe sticks come away at once"
 test "Take it spills the nest just as choosing the stick would have" {
   tab = open_marked_mill()
   click_each(tab, ["Dismantle the nest", switch, "Take Alder"])
-  expect question_in(tab) == question("Alder", "Birch, Cedar and Dogwood")
+  expect question_in(tab) == spill_question("Alder", "Birch, Cedar and Dogwood")
   tab.click("Take it")
   if each(false, true) { tab.reload() }
   expect tab.is_visible("Alder was still holding up Birch, Cedar and Dogwood.")
@@ -75,9 +56,9 @@ test "with a wrong sum marked, the question names more sticks than the verdict d
   }
 
   tab.click("Take Fir")
-  expect question_in(tab) == question("Fir", "Alder and Dogwood")
+  expect question_in(tab) == spill_question("Fir", "Alder and Dogwood")
   click_each(tab, ["Not yet", "Take Cedar"])
-  expect question_in(tab) == question("Cedar", "Alder, Dogwood and Fir")
+  expect question_in(tab) == spill_question("Cedar", "Alder, Dogwood and Fir")
   tab.click("Take it")
   expect tab.is_visible("Cedar was still holding up Alder, Dogwood and Fir.")
   expect tab.is_visible(
@@ -88,18 +69,18 @@ test "with a wrong sum marked, the question names more sticks than the verdict d
 test "a save of the switch from before turns had ids still turns it on" {
   tab = open_blank_tab()
   tab.store(:local, "asks_first", "true")
-  tab.visit("/?roof=bakery&nest=15")
+  tab.visit(bakery)
   tab.click("Dismantle the nest")
   expect tab.is_checked(switch) and tab.stored(:local, "asks_first_turn") is none
   tab.click("Take Cedar")
-  expect question_in(tab) == question("Cedar", "Alder and Birch")
+  expect question_in(tab) == spill_question("Cedar", "Alder and Birch")
 }
 
 // Nothing really rests on Alder, or on Cedar once Birch has gone.
 test "a stick that would only come away by luck is asked about too, and the last one isn't" {
   tab = open_tab("/")
   click_each(tab, ["Dismantle the nest", switch, "Take Alder"])
-  expect question_in(tab) == question("Alder", "Birch and Cedar")
+  expect question_in(tab) == spill_question("Alder", "Birch and Cedar")
   tab.click("Take it")
   expect tab.texts(css(".remark")) == ["Alder came away cleanly."]
   click_each(tab, ["Take Birch", "Take it", "Take Cedar"])
@@ -108,13 +89,13 @@ test "a stick that would only come away by luck is asked about too, and the last
 
 test "following never asks, and Not yet leaves the plan and Undo alone" {
   tab = open_marked_mill()
-  plan(tab, ["Cedar", "Birch", "Dogwood", "Alder", "Elm"])
+  plan_each(tab, ["Cedar", "Birch", "Dogwood", "Alder", "Elm"])
   click_each(tab, ["Dismantle the nest", switch, "Follow the plan"])
   expect question_in(tab) == [] and tab.has_text(css(".remark"), "Birch stopped the plan.")
 
   // Alder is Safe in its own place, but not at the head of the plan.
   tab.click("Take Alder")
-  expect question_in(tab) == question("Alder", "Birch and Dogwood")
+  expect question_in(tab) == spill_question("Alder", "Birch and Dogwood")
   tab.press("ctrl+z")
   tab.click("Not yet")
   expect tab.is_visible("4 sticks to go") and order_in(tab) == ["Birch", "Dogwood", "Alder", "Elm"]
@@ -127,7 +108,7 @@ test "lifting never asks, a reload takes nothing, and the switch outlasts the ne
   click_each(tab, ["Dismantle the nest", switch, "Back to the scale", "Lift Cedar"])
   expect question_in(tab) == [] and tab.texts(css(".total")) == ["25"]
   click_each(tab, ["Dogwood on Cedar", "Dismantle the nest", "Take Cedar"])
-  expect question_in(tab) == question("Cedar", "Dogwood")
+  expect question_in(tab) == spill_question("Cedar", "Dogwood")
   tab.reload()
   expect question_in(tab) == [] and tab.is_visible("4 sticks to go")
   tab.click("Back to the scale")
@@ -139,9 +120,10 @@ test "lifting never asks, a reload takes nothing, and the switch outlasts the ne
 }
 
 test "the key that chooses a stick doesn't answer the question, and the keys alone can" {
-  tab = open_marked_bakery()
+  tab = open_tab(bakery)
+  mark_bakery(tab)
   tab.press_in("Take Birch", each("enter", "space"))
-  expect question_in(tab) == question("Birch", "Alder") and tab.is_focused("Not yet")
+  expect question_in(tab) == spill_question("Birch", "Alder") and tab.is_focused("Not yet")
 
   // Measuring moves this test to Chromium, where a key also presses the button that gets the focus.
   expect tab.bounding_box("Not yet").y > 0.0
@@ -152,7 +134,8 @@ test "the key that chooses a stick doesn't answer the question, and the keys alo
 }
 
 test "a stray Enter still means Not yet after a press that didn't answer" {
-  tab = open_marked_bakery()
+  tab = open_tab(bakery)
+  mark_bakery(tab)
   tab.click("Take Birch")
   tab.point_at(each("Take it", css("dialog h2")), 10.0, 10.0)
   tab.pointer_down()
@@ -164,7 +147,8 @@ test "a stray Enter still means Not yet after a press that didn't answer" {
 }
 
 test "a finger answers the question" {
-  tab = open_marked_bakery()
+  tab = open_tab(bakery)
+  mark_bakery(tab)
   for step in ["Take Birch", "Not yet", "Take Cedar", "Take it"] { tab.tap(step) }
   expect tab.is_visible("Cedar was still holding up Alder and Birch.")
 }
@@ -174,7 +158,7 @@ test "Take it opens clear of the sticks, so a double tap on one doesn't answer i
   tab = open_tab("/?roof=castle&nest=5")
   tab.resize(width, height)
   click_each(tab, ["Dismantle the nest", switch])
-  tab.scroll_by(css(".controls"), 0.0, -5000.0)
+  scroll_to_top(tab)
   tab.hover(css("[aria-label='Take Gorse'] .tag > text", text: "32"))
   for _ in 0..2 {
     tab.pointer_down()
@@ -192,7 +176,7 @@ test "in a small window, a slow second press leaves the question waiting" {
   tab = open_phone("/?roof=castle&nest=5", width, height)
   tab.set_frame_rate(4)
   click_each(tab, ["Dismantle the nest", switch])
-  tab.scroll_by(css(".controls"), 0.0, -5000.0)
+  scroll_to_top(tab)
   tab.scroll_by(css("h1"), 0.0, scroll)
   tab.hover(css("[aria-label='Take {stick}'] .tag > text:last-of-type"))
   pause = each(600ms, 3s)
@@ -211,5 +195,5 @@ test "where the browser can't save, the switch still works" {
   tab = open_tab("/")
   tab.set_storage_full(true)
   click_each(tab, ["Dismantle the nest", switch, "Take Cedar", "Not yet", "Take Cedar"])
-  expect question_in(tab) == question("Cedar", "Alder and Birch")
+  expect question_in(tab) == spill_question("Cedar", "Alder and Birch")
 }

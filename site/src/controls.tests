@@ -1,10 +1,10 @@
 // Taking a nest apart with a plan.
 import test_tabs { BrowserTab, css, open_blank_tab, open_tab }
-import ./caution { open_phone, switch }
-import ./notebook/planner {
-  click_each, is_on_screen, nudge, open_marked_mill, open_misread_inn, order_in, plan, plan_in,
-}
 import ./rules/roofs { Roof }
+import ./testing/devices { is_on_screen, open_phone, scroll_to_foot, scroll_to_top }
+import ./testing/nests { open_marked_mill, open_misread_inn }
+import ./testing/shown { order_in, plan_in }
+import ./testing/steps { click_each, nudge, plan_each, switch }
 import ./woods { Wood }
 
 with test_tabs
@@ -16,7 +16,7 @@ fn numbered_tags(tab: BrowserTab) -> List<Text> {
 
 test "following the plan stops at a stick that isn't Safe, and clears the nest once all are" {
   tab = open_marked_mill()
-  plan(tab, ["Cedar", "Birch", "Dogwood", "Alder", "Elm"])
+  plan_each(tab, ["Cedar", "Birch", "Dogwood", "Alder", "Elm"])
   expect plan_in(tab)
     == ["Cedar: Safe", "Birch: Unsure (Dogwood)", "Dogwood: Safe", "Alder: Safe", "Elm: Safe"]
   expect not tab.is_visible("Follow the plan") and numbered_tags(tab) == []
@@ -43,7 +43,7 @@ test "following the plan stops at a stick that isn't Safe, and clears the nest o
 test "following neither takes nor skips a stick that would only have come away by luck" {
   tab = open_tab("/?roof=forge&nest=5")
   click_each(tab, ["Lift Cedar", "Dogwood on Cedar"])
-  plan(tab, ["Dogwood", "Birch", "Cedar"])
+  plan_each(tab, ["Dogwood", "Birch", "Cedar"])
   click_each(tab, ["Dismantle the nest", "Follow the plan"])
   expect plan_in(tab) == ["Birch: Unsure (Alder, Cedar)", "Cedar: Safe"]
   tab.click("Take Birch")
@@ -69,7 +69,7 @@ test "a spill gives the stick's verdict, planned or not, and fixes the plan" {
 
 test "a spill gives the verdict from the head of the plan, and not from the stick's own place" {
   tab = open_marked_mill()
-  plan(tab, ["Cedar", "Dogwood"])
+  plan_each(tab, ["Cedar", "Dogwood"])
   click_each(tab, ["Dismantle the nest", "Take Dogwood"])
   expect tab.is_visible(
     "At the head of the plan, Dogwood's verdict would have been Blocked. You've drawn Cedar on it."
@@ -79,7 +79,7 @@ test "a spill gives the verdict from the head of the plan, and not from the stic
 
 test "an order that's safe whichever sum is right can be followed, with the wrong one marked" {
   (tab, order) = (open_misread_inn(), ["Elm", "Alder", "Dogwood", "Gorse", "Fir", "Birch", "Cedar"])
-  plan(tab, order)
+  plan_each(tab, order)
   expect plan_in(tab) == order.map(stick => "{stick}: Safe")
   click_each(tab, ["Dismantle the nest", "Follow the plan"])
   expect tab.is_visible("You moved 7 sticks with 3 lifts.")
@@ -96,7 +96,7 @@ test "a save from before plans opens with an empty one, and Clear leaves a plan 
   expect tab.is_visible("4 sticks to go")
     and plan_in(tab) == []
     and tab.is_disabled("Follow the plan")
-  plan(tab, ["Dogwood", "Cedar"])
+  plan_each(tab, ["Dogwood", "Cedar"])
   tab.click("Clear")
   expect plan_in(tab) == ["Dogwood: Unsure (Alder, Birch, Cedar)", "Cedar: Unsure (Alder, Birch)"]
   expect tab.is_disabled("Follow the plan")
@@ -138,7 +138,7 @@ test "the largest nest is planned by finger, and its tags and the button fit a p
   expect not tab.overflows_horizontally(css("html, .notebook, .planner, .step"))
 
   tab.tap("Dismantle the nest")
-  tab.scroll_by(css(".controls"), 0.0, -5000.0)
+  scroll_to_top(tab)
   expect_clear_tags(tab, 10)
   tab.tap("Follow the plan")
   expect tab.is_visible("You moved 10 sticks with 5 lifts.")
@@ -158,7 +158,7 @@ test "on a phone, an Undo is on the screen with the plan's first stick" {
   expect order_in(tab) == order[..9]
 
   for step in ["Plan Juniper", "Dismantle the nest", switch] { tab.tap(step) }
-  tab.scroll_by(css(".controls"), 0.0, -5000.0)
+  scroll_to_top(tab)
   expect_clear_tags(tab, 10)
 }
 
@@ -166,10 +166,10 @@ test "on every roof, the longest verdicts and the numbered tags can be read on a
   set_time_limit(120s)
   roof = each(Roof.all)
   tab = open_phone("/?roof={roof.name}&nest=5")
-  plan(tab, Wood.all[..roof.sticks].map(it => it.title[..]))
+  plan_each(tab, Wood.all[..roof.sticks].map(it => it.title[..]))
   expect not tab.overflows_horizontally(css("html, .notebook, .planner, .step"))
   tab.click("Dismantle the nest")
-  tab.scroll_by(css(".controls"), 0.0, -5000.0)
+  scroll_to_top(tab)
   expect_clear_tags(tab, roof.sticks)
 }
 
@@ -177,7 +177,7 @@ test "on every roof, the longest verdicts and the numbered tags can be read on a
 fn open_long_notebook() -> BrowserTab {
   tab = open_phone("/?roof=castle&nest=5", 1280, 800)
   for stick in ["Alder", "Fir", "Gorse", "Birch", "Hazel"] { tab.click("Lift {stick}") }
-  plan(tab, ["Ivy"] + Wood.all.map(it => it.title[..]).filter(it => it != "Ivy"))
+  plan_each(tab, ["Ivy"] + Wood.all.map(it => it.title[..]).filter(it => it != "Ivy"))
   tab.click("Dismantle the nest")
   tab
 }
@@ -185,7 +185,7 @@ fn open_long_notebook() -> BrowserTab {
 // Scrolls from the top to the last of the buttons, or by the window's height if that's less.
 fn expect_controls_in_reach(tab: BrowserTab, width: Int, height: Int) {
   tab.resize(width, height)
-  tab.scroll_by(css(".controls"), 0.0, -5000.0)
+  scroll_to_top(tab)
   row = tab.bounding_box(css(".controls .row"))
   tab.scroll_by(css("h1"), 0.0, (row.y + row.height + 1.0 - F64(height)).clamp(0.0, F64(height)))
   for box in tab.bounding_boxes(css(".remark, .controls button")) {
@@ -195,7 +195,7 @@ fn expect_controls_in_reach(tab: BrowserTab, width: Int, height: Int) {
 
 fn expect_nest_beside_the_end(tab: BrowserTab, width: Int, height: Int) {
   tab.resize(width, height)
-  tab.scroll_by(css(".controls"), 0.0, 5000.0)
+  scroll_to_foot(tab)
   for box in tab.bounding_boxes(css(".stick, .controls button, .steps > li:last-of-type")) {
     expect is_on_screen(box, width, height)
   }

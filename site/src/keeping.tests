@@ -1,7 +1,9 @@
 // The browser has one round, which every tab shows, and which outlasts a reload.
 import test_tabs { BrowserTab, css, open_tab }
-import ./caution { question, question_in, switch }
-import ./sight { Display, Unzoomed }
+import ./sight { Display }
+import ./testing/devices { Unzoomed }
+import ./testing/shown { drawing_in, is_over, question_in, spill_question }
+import ./testing/steps { click_if_there, switch }
 import ./woods { name }
 
 with test_tabs, Display = Unzoomed {}
@@ -27,12 +29,6 @@ fn round_in(tab: BrowserTab) -> List<Text> {
     + tab.texts(css("[aria-current=true], .token, .words h2, .guidance, .awards .won, .reading"))
     + tab.texts(css(".stick.taken, .stick.fallen, .stick[aria-label^=Lift]"))
     + [tab.attribute(css(".diagram"), "aria-description") else ""]
-}
-
-fn is_over(tab: BrowserTab) -> Bool { tab.is_visible("Under the moss") }
-
-fn click_if_there(tab: BrowserTab, target: Str) {
-  if tab.count(target) > 0 { tab.click(target) }
 }
 
 fn make(tab: BrowserTab, move: Move) {
@@ -180,8 +176,6 @@ test "a hint in one tab gives up the feather in another" {
     expect tab.count(css("nav .won")) == 2
   }
 }
-
-fn drawing_in(tab: BrowserTab) -> Text? { tab.attribute(css(".sketchpad"), "aria-description") }
 
 test "a tab keeps its remark, dial and Undo until another tab changes the round" {
   (first, second) = (open_tab(forge), open_tab(forge))
@@ -331,7 +325,7 @@ test "a tab that has missed a turn of the switch asks, whichever way it was turn
   if is_turned_on { tab.click(switch) }
   tab.store(:local, "asks_first", "{is_turned_on}", is_heard: false)
   tab.click("Take Cedar")
-  expect question_in(tab) == question("Cedar", "Dogwood")
+  expect question_in(tab) == spill_question("Cedar", "Dogwood")
   tab.click("Not yet")
   expect tab.is_checked(switch) == is_turned_on
 }
@@ -345,7 +339,7 @@ test "a tab that couldn't save the switch shows another's turn of it, and asks" 
   second.click(switch)
   expect first.is_checked(switch)
   first.click("Take Cedar")
-  expect question_in(first) == question("Cedar", "Dogwood")
+  expect question_in(first) == spill_question("Cedar", "Dogwood")
   first.click("Not yet")
   for tab in [first, second] { expect tab.is_visible("4 sticks to go") }
 }

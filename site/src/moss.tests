@@ -2,12 +2,14 @@
 // which are two nests with the same weights and ribbons and different piles. As long as no reading
 // or spill tells them apart, nothing else on the page may either.
 import test_tabs { BrowserTab, css, open_tab }
-import ./caution { switch }
 import ./rules/builder { build }
 import ./rules/nest { Nest }
 import ./rules/roofs { Roof }
 import ./rules/sticks { Stick }
-import ./sight { Display, Unzoomed }
+import ./sight { Display }
+import ./testing/devices { Unzoomed }
+import ./testing/shown { is_over }
+import ./testing/steps { switch }
 import ./woods { name }
 
 with test_tabs, Display = Unzoomed {}
@@ -90,10 +92,10 @@ test "twins look the same at every step, until the round is over" {
   // Now the piles are shown, so the comparison has to notice.
   for tab in twins.tabs {
     for stick in twins.one.sticks().filter(it => not twins.safe_in_both().has(it)) {
-      if not tab.is_visible("Under the moss") { tab.click("Take {name(stick)}") }
+      if not is_over(tab) { tab.click("Take {name(stick)}") }
     }
 
-    expect tab.is_visible("Under the moss")
+    expect is_over(tab)
   }
 
   expect twins.tabs[0].screen() != twins.tabs[1].screen()

@@ -1,6 +1,6 @@
 import test_tabs { css, open_blank_tab, open_tab }
-import ./caution { question_in }
-import ./notebook/planner { click_each }
+import ./testing/shown { drawing_in, question_in }
+import ./testing/steps { click_each }
 
 with test_tabs
 
@@ -114,7 +114,7 @@ test "a save that says nothing of the scale opens with it out" {
   expect tab.texts(css(".token")) == ["A 2", "B 6", "C 9", "D 16"]
   expect tab.is_visible("1 lift left") and tab.count(css(".rig:not(.away)")) == 1
   expect tab.texts(css(".reading h3")) == ["Cedar read 25"]
-  expect tab.attribute(css(".sketchpad"), "aria-description") == "Dogwood rests on Cedar"
+  expect drawing_in(tab) == "Dogwood rests on Cedar"
 }
 
 test "an edited save gives no extra lift, and is left as it is until the next move" {

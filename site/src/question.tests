@@ -1,15 +1,12 @@
 // Nothing covers a question. test/messages.mjs tries more, and test/question.mjs where it opens.
 import test_tabs { BrowserTab, css }
-import ./caution { open_phone, question, question_in, switch }
-import ./notebook/planner { click_each }
+import ./testing/devices { open_phone }
+import ./testing/nests { bakery, mark_bakery }
+import ./testing/shown { question_in, spill_question }
 
 with test_tabs
 
 const unsaved = "Your changes couldn't be saved on this device."
-
-fn mark_bakery(tab: BrowserTab) {
-  click_each(tab, ["Lift Birch", "Alder on Birch", "Dismantle the nest", switch])
-}
 
 // Pointing fails if anything else is at that point.
 fn expect_uncovered(tab: BrowserTab) {
@@ -33,14 +30,14 @@ fn expect_uncovered(tab: BrowserTab) {
 
 fn ask_and_decline(tab: BrowserTab) {
   tab.tap("Take Birch")
-  expect question_in(tab) == question("Birch", "Alder")
+  expect question_in(tab) == spill_question("Birch", "Alder")
   expect_uncovered(tab)
   tab.tap("Not yet")
   expect question_in(tab) == [] and tab.is_visible("3 sticks to go")
 }
 
 test "a message doesn't cover the question" {
-  tab = open_phone("/?roof=bakery&nest=15")
+  tab = open_phone(bakery)
   mark_bakery(tab)
   for step in each("Draw Birch,Draw Alder", "Share this nest").split(',') { tab.tap(step) }
   expect tab.is_visible(css(".toast"))

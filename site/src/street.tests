@@ -1,6 +1,7 @@
 import test_tabs { BrowserTab, css, open_tab }
-import ./caution { question_in }
-import ./notebook/planner { click_each }
+import ./testing/nests { bakery }
+import ./testing/shown { question_in }
+import ./testing/steps { click_each }
 
 with test_tabs
 
@@ -27,7 +28,7 @@ test "a roof keeps its best result, whichever tab earned it" {
   (first, second) = (open_tab("/"), open_tab("/"))
   clear_first_nest(first, ["Lift Birch", "Alder on Birch"])
   first.click("Forge")
-  first.visit("/?roof=bakery&nest=15")
+  first.visit(bakery)
   clear_first_nest(second, ["Hint"])
   second.reload()
   expect second.count(css(".awards .won")) == 1 and second.count(css("nav .won")) == 3

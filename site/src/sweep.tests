@@ -1,8 +1,10 @@
 // The first nest has Alder (3 oz) on Birch (7 oz) on Cedar (12 oz), and a ribbon on Birch.
 import test_tabs { BrowserTab, css, open_tab }
-import ./notebook/planner { click_each }
 import ./rules/round { Seed }
 import ./rules/sticks { Bundle, first_sticks }
+import ./testing/nests { bakery }
+import ./testing/shown { drawing_in }
+import ./testing/steps { click_each }
 
 with test_tabs
 
@@ -58,7 +60,7 @@ test "a hint to take a stick says to put the scale away first, while it's out" {
 }
 
 test "a hint says to rub out a wrong mark, and then calls the stick safe" {
-  tab = open_tab("/?roof=bakery&nest=15")
+  tab = open_tab(bakery)
   click_each(tab, ["Lift Alder", "Birch on Alder", "Hint"])
   expect tab.texts(css(".tally")) == ["7 too much"]
   expect remark(tab) == "Nothing came up with Alder, so rub out what you've drawn on it."
@@ -136,11 +138,7 @@ fn choose(tab: BrowserTab, stick: Stick) {
 
 // The readings, the sticks that have left the nest, and the drawing.
 fn work_so_far(tab: BrowserTab) -> (List<Text>, List<Text>, Text?) {
-  (
-    tab.texts(css(".reading h3")),
-    tab.texts(css(".stick.taken, .stick.fallen")),
-    tab.attribute(css(".sketchpad"), "aria-description"),
-  )
+  (tab.texts(css(".reading h3")), tab.texts(css(".stick.taken, .stick.fallen")), drawing_in(tab))
 }
 
 fn ask(tab: BrowserTab) {

@@ -1,10 +1,12 @@
 import json
 import test_tabs { BrowserTab, css, open_blank_tab, open_tab }
-import ./layout { points_along }
-import ../caution { open_phone }
 import ../rules/builder { build }
 import ../rules/pile { Crossing }
 import ../rules/save { Save }
+import ../testing/devices { open_phone }
+import ../testing/lines { points_along }
+import ../testing/nests { bakery }
+import ../testing/shown { drawing_in }
 
 with test_tabs
 
@@ -32,7 +34,7 @@ test "choosing two sticks draws the first on the second, and doing it again rubs
 }
 
 test "the caption names the chosen stick, until Escape lets it go" {
-  tab = open_tab("/?roof=bakery&nest=15")
+  tab = open_tab(bakery)
   tab.click("Draw Alder")
   expect tab.texts(css(".caption")) == ["Alder rests on… Choose the stick beneath it."]
   tab.press("escape")
@@ -167,8 +169,7 @@ test "a click anywhere that a line shows on its own rubs out just that line" {
     if points.is_empty() { continue }
     for at in [0, points.size / 2, points.size - 1] {
       click_at(tab, points[at])
-      expect tab.attribute(css(".sketchpad"), "aria-description")
-        == describe_all(Layout.of(pile.without(line.crossing), 10))
+      expect drawing_in(tab) == describe_all(Layout.of(pile.without(line.crossing), 10))
       tab.click("Undo")
     }
 

@@ -1,6 +1,7 @@
 import ../rules/builder { build }
 import ../rules/roofs { Roof }
 import ../rules/round { Seed }
+import ../testing/lines { points_along }
 
 fn expect_readable(pile: Pile, count: Size = 10) {
   for is_phone in [false, true] {
@@ -56,23 +57,6 @@ test "a line that follows from others is left out" {
     Crossing { upper: 1, lower: 0 },
   ]
   expect Layout.of(Pile.of(crossings), 3).lines.map(line => line.crossing) == crossings[1..]
-}
-
-// A hundred points on each stretch of a line, as the page draws it.
-pub fn points_along(line: Line) -> List<Point> {
-  var points = List<Point>()
-  for at in 1..line.points.size {
-    (from, to) = (line.points[at - 1], line.points[at])
-    for step in 0..=100 {
-      share = F64(step) / 100.0
-      points.push(Point {
-        x: from.x + (to.x - from.x) * share,
-        y: from.y + (to.y - from.y) * share,
-      })
-    }
-  }
-
-  points
 }
 
 // A reader takes a line to join whichever sticks it touches.

@@ -1,54 +1,11 @@
 import test_tabs { BoundingBox, BrowserTab, css, open_tab }
+import ../testing/devices { is_on_screen }
+import ../testing/nests { open_marked_mill, open_misread_inn }
+import ../testing/shown { order_in, plan_in }
+import ../testing/steps { click_each, nudge, plan_each }
 import ../woods { Wood }
 
 with test_tabs
-
-// Puts a verdict as the ticket does, as in "Unsure (Alder, Birch)".
-pub fn in_brief(words: Str) -> Text {
-  kind = ["Blocked", "Unsure", "Check your sums", "Safe"].first_where(it => words.contains(it))
-    else panic("there's no verdict in {words}")
-  why = words.cut_text(kind).1 else ""
-  named = Wood.all.map(it => it.title).filter(it => why.contains(it))
-  in_order = named.sorted_by(it => why.find_bytes(it) else 0)
-  if named.is_empty() { kind } else { "{kind} ({in_order.join(", ")})" }
-}
-
-pub fn order_in(tab: BrowserTab) -> List<Text> { tab.texts(css(".step strong")) }
-
-// Each row of the plan, as in "Birch: Unsure (Dogwood)".
-pub fn plan_in(tab: BrowserTab) -> List<Text> {
-  (order, rows) = (order_in(tab), tab.texts(css(".step p")))
-  List.filled_by(rows.size, at => "{order[at]}: {in_brief(rows[at])}")
-}
-
-pub fn click_each(tab: BrowserTab, steps: [Str]) {
-  for step in steps { tab.click(step) }
-}
-
-pub fn plan(tab: BrowserTab, order: [Str]) {
-  for stick in order { tab.click("Plan {stick}") }
-}
-
-// Moves a stick one place, by the keys.
-pub fn nudge(tab: BrowserTab, stick: Str, arrow: Str) {
-  tab.press_in("Move {stick}", "space")
-  tab.press(arrow)
-  tab.press("space")
-}
-
-pub fn open_marked_mill() -> BrowserTab {
-  tab = open_tab("/?roof=mill&nest=0")
-  click_each(tab, ["Lift Alder", "Lift Dogwood"])
-  click_each(tab, ["Birch on Alder", "Cedar on Alder", "Dogwood on Alder", "Cedar on Dogwood"])
-  tab
-}
-
-pub fn open_misread_inn() -> BrowserTab {
-  tab = open_tab("/?roof=inn&nest=193")
-  click_each(tab, ["Lift Birch", "Lift Dogwood", "Lift Cedar", "Elm on Birch", "Gorse on Birch"])
-  click_each(tab, ["Alder on Dogwood", "Elm on Dogwood", "Fir on Cedar", "Gorse on Cedar"])
-  tab
-}
 
 test "a stick is Unsure until a card that adds up rules out its rivals" {
   tab = open_tab("/?roof=mill&nest=0")
@@ -69,7 +26,7 @@ test "a stick is Unsure until a card that adds up rules out its rivals" {
 test "two sticks in doubt name each other, until a lift settles it" {
   tab = open_tab("/?roof=forge&nest=5")
   click_each(tab, ["Lift Cedar", "Dogwood on Cedar"])
-  plan(tab, ["Dogwood", "Cedar", "Alder", "Birch"])
+  plan_each(tab, ["Dogwood", "Cedar", "Alder", "Birch"])
   expect plan_in(tab) == ["Dogwood: Safe", "Cedar: Safe", "Alder: Unsure (Birch)", "Birch: Safe"]
   nudge(tab, "Alder", "down")
   expect plan_in(tab) == ["Dogwood: Safe", "Cedar: Safe", "Birch: Unsure (Alder)", "Alder: Safe"]
@@ -80,7 +37,7 @@ test "two sticks in doubt name each other, until a lift settles it" {
 
 test "a wrong sum that adds up gets Check your sums" {
   tab = open_misread_inn()
-  plan(tab, ["Elm", "Gorse", "Fir", "Cedar", "Alder", "Dogwood", "Birch"])
+  plan_each(tab, ["Elm", "Gorse", "Fir", "Cedar", "Alder", "Dogwood", "Birch"])
   expect tab.texts(css(".tally")) == ["Adds up", "Adds up", "Adds up"]
   expect plan_in(tab) == [
     "Elm: Safe",
@@ -95,7 +52,7 @@ test "a wrong sum that adds up gets Check your sums" {
 
 test "each verdict is put in the right words" {
   tab = open_misread_inn()
-  plan(tab, ["Elm", "Birch", "Gorse", "Fir", "Alder", "Cedar"])
+  plan_each(tab, ["Elm", "Birch", "Gorse", "Fir", "Alder", "Cedar"])
 
   // This rubs out a mark, so that Dogwood's card no longer counts.
   tab.click("Alder on Dogwood")
@@ -123,7 +80,7 @@ test "the keys add, move and remove sticks, and never lift or take one" {
 
 test "a mouse or a finger moves a stick" {
   tab = open_tab("/")
-  plan(tab, ["Alder", "Birch", "Cedar"])
+  plan_each(tab, ["Alder", "Birch", "Cedar"])
   if each(false, true) {
     tab.drag("Move Cedar", "Move Alder")
   } else {
@@ -134,13 +91,6 @@ test "a mouse or a finger moves a stick" {
   expect order_in(tab) == ["Cedar", "Alder", "Birch"]
   tab.click("Undo")
   expect order_in(tab) == ["Alder", "Birch", "Cedar"]
-}
-
-pub fn is_on_screen(box: BoundingBox, width: Int, height: Int) -> Bool {
-  box.x >= 0.0
-    and box.x + box.width <= F64(width)
-    and box.y >= 0.0
-    and box.y + box.height <= F64(height)
 }
 
 // The stick's row can be read, and the picks are there for the next one.
@@ -173,7 +123,7 @@ test "a plan that outgrows the window still shows its newest verdict, and the pi
 
 test "the plan shows in every tab, is work to lose, and Undo never returns a taken stick" {
   (one, two) = (open_tab("/?roof=forge&nest=5"), open_tab("/?roof=forge&nest=5"))
-  plan(one, ["Dogwood", "Cedar"])
+  plan_each(one, ["Dogwood", "Cedar"])
   expect order_in(two) == ["Dogwood", "Cedar"]
   two.reload()
   two.click("Bakery")
@@ -199,14 +149,14 @@ test "the plan shows in every tab, is work to lose, and Undo never returns a tak
 
 test "Undo passes over a change that concerned only a stick that has been taken" {
   tab = open_tab("/")
-  plan(tab, ["Cedar", "Birch", "Alder"])
+  plan_each(tab, ["Cedar", "Birch", "Alder"])
   click_each(tab, ["Remove Alder from the plan", "Dismantle the nest", "Take Alder", "Undo"])
   expect order_in(tab) == ["Cedar"]
 }
 
 test "a hint leaves the plan alone, and a new nest has none" {
   tab = open_tab("/")
-  plan(tab, ["Cedar", "Alder"])
+  plan_each(tab, ["Cedar", "Alder"])
   tab.click("Hint")
   expect order_in(tab) == ["Cedar", "Alder"]
   click_each(tab, ["Forge", "Leave"])
