@@ -1,5 +1,6 @@
 // The first nest has Alder (3 oz) on Birch (7 oz), and both of those on Cedar (12 oz).
 import test_tabs { css, open_tab }
+import ./testing/steps { click_each }
 
 with test_tabs
 
@@ -19,7 +20,7 @@ test "a lift shows the total, and is counted once" {
 
 test "taking the sticks from the top clears the nest, and leads to the next roof" {
   tab = open_tab("/")
-  for step in ["Lift Birch", "Dismantle the nest", "Take Alder"] { tab.click(step) }
+  click_each(tab, ["Lift Birch", "Dismantle the nest", "Take Alder"])
   expect tab.is_visible("2 sticks to go")
   expect tab.count(css(".moved")) == 1 and tab.count(css(".stork")) == 0
   tab.press_in("Take Birch", "enter")
@@ -32,7 +33,7 @@ test "taking the sticks from the top clears the nest, and leads to the next roof
 
 test "taking a burdened stick spills the nest" {
   tab = open_tab("/")
-  for step in ["Dismantle the nest", "Take Birch"] { tab.click(step) }
+  click_each(tab, ["Dismantle the nest", "Take Birch"])
   expect tab.is_visible("Birch was still holding up Alder.")
   expect tab.count(css(".fallen")) == 2
   tab.click("Try another nest")
@@ -41,9 +42,9 @@ test "taking a burdened stick spills the nest" {
 
 test "the scale can be fetched back until a stick has been taken" {
   tab = open_tab("/")
-  for step in ["Dismantle the nest", "Back to the scale", "Lift Alder"] { tab.click(step) }
+  click_each(tab, ["Dismantle the nest", "Back to the scale", "Lift Alder"])
   expect tab.is_visible("The scale reads 3 oz. Alder weighs 3, so nothing rests on it.")
-  for step in ["Dismantle the nest", "Take Alder"] { tab.click(step) }
+  click_each(tab, ["Dismantle the nest", "Take Alder"])
   expect not tab.is_visible("Back to the scale")
 }
 
@@ -67,7 +68,7 @@ test "the hints lead through a nest, and give their reasons" {
 
 test "a hint doesn't peek under the moss when the lifts were wasted" {
   tab = open_tab("/")
-  for step in ["Lift Cedar", "Dismantle the nest", "Hint"] { tab.click(step) }
+  click_each(tab, ["Lift Cedar", "Dismantle the nest", "Hint"])
   expect tab.has_text(css(".remark"), "You may have to trust to luck.")
 }
 
@@ -75,7 +76,7 @@ test "the help opens and closes, and the shortcuts work" {
   tab = open_tab("/")
   tab.click("How to play")
   expect tab.is_visible("How to move a stork's nest")
-  for step in ["Back to the roof", "Lift Birch", "Alder on Birch"] { tab.click(step) }
+  click_each(tab, ["Back to the roof", "Lift Birch", "Alder on Birch"])
   tab.press("ctrl+z")
   expect tab.texts(css(".tally")) == ["3 to find"]
   tab.press("?")
@@ -84,9 +85,7 @@ test "the help opens and closes, and the shortcuts work" {
 
 test "the drawing can't be undone once the round is over" {
   tab = open_tab("/")
-  for step in ["Lift Birch", "Alder on Birch", "Dismantle the nest", "Take Cedar"] {
-    tab.click(step)
-  }
+  click_each(tab, ["Lift Birch", "Alder on Birch", "Dismantle the nest", "Take Cedar"])
 
   tab.press("ctrl+z")
   expect tab.texts(css(".tally")) == ["Adds up"]
@@ -100,7 +99,7 @@ test "random use never breaks the page" {
 // Here Alder and Elm come up with Birch, along with Cedar, and only Elm comes up with Cedar.
 test "a hint names every lift that its reason needs" {
   tab = open_tab("/?roof=mill&nest=5")
-  for step in ["Lift Birch", "Lift Cedar", "Dismantle the nest", "Hint"] { tab.click(step) }
+  click_each(tab, ["Lift Birch", "Lift Cedar", "Dismantle the nest", "Hint"])
   expect tab.has_text(
     css(".remark"),
     "Elm is safe to take. It came up with each of Birch and Cedar.",

@@ -3,7 +3,7 @@ import test_tabs { BrowserTab, css, open_blank_tab, open_tab, wait }
 import ./testing/devices { open_phone, scroll_to_top }
 import ./testing/nests { bakery, mark_bakery, open_marked_mill, open_misread_inn }
 import ./testing/shown { order_in, question_in, spill_question }
-import ./testing/steps { click_each, plan_each, switch }
+import ./testing/steps { click_each, plan_each, switch, tap_each }
 
 with test_tabs
 
@@ -149,7 +149,7 @@ test "a stray Enter still means Not yet after a press that didn't answer" {
 test "a finger answers the question" {
   tab = open_tab(bakery)
   mark_bakery(tab)
-  for step in ["Take Birch", "Not yet", "Take Cedar", "Take it"] { tab.tap(step) }
+  tap_each(tab, ["Take Birch", "Not yet", "Take Cedar", "Take it"])
   expect tab.is_visible("Cedar was still holding up Alder and Birch.")
 }
 

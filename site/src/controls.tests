@@ -4,10 +4,13 @@ import ./rules/roofs { Roof }
 import ./testing/devices { is_on_screen, open_phone, scroll_to_foot, scroll_to_top }
 import ./testing/nests { open_marked_mill, open_misread_inn }
 import ./testing/shown { order_in, plan_in }
-import ./testing/steps { click_each, nudge, plan_each, switch }
+import ./testing/steps { click_each, nudge, plan_each, switch, take_each, tap_each }
 import ./woods { Wood }
 
 with test_tabs
+
+// These settle Castle 5.
+const castle_lifts = ["Lift Alder", "Lift Fir", "Lift Gorse", "Lift Birch", "Lift Hazel"]
 
 // The numbered tags, as in "B 4 1" for Birch, which weighs 4 and is first.
 fn numbered_tags(tab: BrowserTab) -> List<Text> {
@@ -122,15 +125,13 @@ fn expect_clear_tags(tab: BrowserTab, count: Int) {
 test "the largest nest is planned by finger, and its tags and the button fit a phone together" {
   set_time_limit(120s)
   tab = open_phone("/?roof=castle&nest=5")
-  for stick in ["Alder", "Fir", "Gorse", "Birch", "Hazel"] { tab.tap("Lift {stick}") }
+  tap_each(tab, castle_lifts)
   expect tab.texts(css(".reading h3"))
     == ["Alder read 157", "Fir read 108", "Gorse read 261", "Birch read 78", "Hazel read 97"]
-  for mark in [
+  tap_each(tab, [
     "Ivy on Hazel", "Ivy on Birch", "Dogwood on Birch", "Birch on Fir", "Hazel on Alder",
     "Juniper on Alder", "Elm on Gorse", "Fir on Gorse", "Hazel on Gorse", "Juniper on Gorse",
-  ] {
-    tab.tap(mark)
-  }
+  ])
 
   order = ["Ivy", "Dogwood", "Birch", "Hazel", "Juniper", "Fir", "Alder", "Elm", "Gorse", "Cedar"]
   for stick in order { tab.tap("Plan {stick}") }
@@ -148,7 +149,7 @@ test "on a phone, an Undo is on the screen with the plan's first stick" {
   set_time_limit(120s)
   (tab, undo) = (open_phone("/?roof=castle&nest=5"), "Undo the last change")
   expect tab.is_disabled(undo)
-  for stick in ["Alder", "Fir", "Gorse", "Birch", "Hazel"] { tab.tap("Lift {stick}") }
+  tap_each(tab, castle_lifts)
   order: List<Text> = Wood.all.map(it => "{it.title}")
   for stick in order { tab.tap("Plan {stick}") }
   (button, first) = (tab.bounding_box(undo), tab.bounding_box(css(".steps > li:first-of-type")))
@@ -157,7 +158,7 @@ test "on a phone, an Undo is on the screen with the plan's first stick" {
   tab.tap(undo)
   expect order_in(tab) == order[..9]
 
-  for step in ["Plan Juniper", "Dismantle the nest", switch] { tab.tap(step) }
+  tap_each(tab, ["Plan Juniper", "Dismantle the nest", switch])
   scroll_to_top(tab)
   expect_clear_tags(tab, 10)
 }
@@ -176,7 +177,7 @@ test "on every roof, the longest verdicts and the numbered tags can be read on a
 // Castle 5, with every lift made and every stick planned.
 fn open_long_notebook() -> BrowserTab {
   tab = open_phone("/?roof=castle&nest=5", 1280, 800)
-  for stick in ["Alder", "Fir", "Gorse", "Birch", "Hazel"] { tab.click("Lift {stick}") }
+  click_each(tab, castle_lifts)
   plan_each(tab, ["Ivy"] + Wood.all.map(it => it.title[..]).filter(it => it != "Ivy"))
   tab.click("Dismantle the nest")
   tab
@@ -257,7 +258,7 @@ test "the words follow the last roof from its lifts to its end, where no roof co
 
   tab.click("Dismantle the nest")
   order = ["Ivy", "Dogwood", "Birch", "Hazel", "Juniper", "Fir", "Alder", "Elm", "Gorse", "Cedar"]
-  for stick in order { tab.click("Take {stick}") }
+  take_each(tab, order)
   expect tab.is_visible("You moved 10 sticks with 5 lifts.")
   expect tab.texts(css(".awards .won")) == ["Nest moved", "No hints"]
   expect tab.texts(css(".controls button:not(.ghost)")) == ["Try another nest"]

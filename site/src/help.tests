@@ -1,4 +1,5 @@
 import test_tabs { BrowserTab, css, open_tab }
+import ./testing/steps { click_each, take_each }
 
 with test_tabs
 
@@ -32,13 +33,13 @@ test "the help mentions the switch" {
 
 fn dismantle(tab: BrowserTab, order: [Str]) {
   tab.click("Dismantle the nest")
-  for stick in order { tab.click("Take {stick}") }
+  take_each(tab, order)
 }
 
 // Birch and Dogwood were each carried once.
 test "in a tie, taking the hooked stick first clears the nest, and taking the other spills it" {
   tab = open_tab("/?roof=mill&nest=0")
-  for step in ["Lift Alder", "Lift Dogwood"] { tab.click(step) }
+  click_each(tab, ["Lift Alder", "Lift Dogwood"])
   expect tab.texts(css(".token")) == ["A 1", "B 4", "C 6", "D 10", "E 11"]
   expect tab.texts(css(".reading h3")) == ["Alder read 21", "Dogwood read 16"]
   if each(true, false) {
@@ -52,7 +53,7 @@ test "in a tie, taking the hooked stick first clears the nest, and taking the ot
 
 test "when a reading adds up in two ways, an order that's safe in both clears the nest" {
   tab = open_tab("/?roof=inn&nest=193")
-  for step in ["Lift Birch", "Lift Dogwood", "Lift Cedar"] { tab.click(step) }
+  click_each(tab, ["Lift Birch", "Lift Dogwood", "Lift Cedar"])
   expect tab.texts(css(".reading h3")) == ["Birch read 51", "Dogwood read 30", "Cedar read 66"]
   dismantle(tab, ["Elm", "Alder", "Dogwood", "Gorse", "Fir", "Birch", "Cedar"])
   expect tab.is_visible("You moved 7 sticks with 3 lifts.")

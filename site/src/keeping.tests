@@ -3,7 +3,7 @@ import test_tabs { BrowserTab, css, open_tab }
 import ./sight { Display }
 import ./testing/devices { Unzoomed }
 import ./testing/shown { drawing_in, is_over, question_in, spill_question }
-import ./testing/steps { click_if_there, switch }
+import ./testing/steps { click_each, click_if_there, switch, take_each }
 import ./woods { name }
 
 with test_tabs, Display = Unzoomed {}
@@ -158,7 +158,7 @@ test "a nest that's begun in one tab shows in another, and is played on from eit
 
 test "a spill in one tab is a spill in another" {
   (first, second) = (open_tab("/"), open_tab("/"))
-  for step in ["Lift Birch", "Dismantle the nest", "Take Cedar"] { first.click(step) }
+  click_each(first, ["Lift Birch", "Dismantle the nest", "Take Cedar"])
   for tab in [first, second] {
     expect tab.is_visible("The nest spilled") and tab.count(css(".stick[aria-disabled=true]")) == 3
     tab.press_in("Take Alder", "enter")
@@ -169,8 +169,8 @@ test "a spill in one tab is a spill in another" {
 test "a hint in one tab gives up the feather in another" {
   (first, second) = (open_tab("/"), open_tab("/"))
   first.click("Hint")
-  for step in ["Lift Birch", "Alder on Birch", "Dismantle the nest"] { second.click(step) }
-  for stick in ["Alder", "Birch", "Cedar"] { second.click("Take {stick}") }
+  click_each(second, ["Lift Birch", "Alder on Birch", "Dismantle the nest"])
+  take_each(second, ["Alder", "Birch", "Cedar"])
   for tab in [first, second] {
     expect tab.texts(css(".awards li")) == ["Nest moved", "Drawing adds up", "No hints (missed)"]
     expect tab.count(css("nav .won")) == 2
@@ -179,7 +179,7 @@ test "a hint in one tab gives up the feather in another" {
 
 test "a tab keeps its remark, dial and Undo until another tab changes the round" {
   (first, second) = (open_tab(forge), open_tab(forge))
-  for step in ["Lift Cedar", "Dogwood on Cedar"] { first.click(step) }
+  click_each(first, ["Lift Cedar", "Dogwood on Cedar"])
   remark = "The scale reads 25 oz. Cedar weighs 9, so 16 oz came up with it."
   expect own_part(first) == ([remark], ["25"], true) and own_part(second) == ([], ["0"], false)
 
@@ -227,7 +227,7 @@ test "a tab asks before it leaves work that it hadn't heard of" {
   (tab, elsewhere) = (open_tab("/"), open_tab(forge, browser: "elsewhere"))
   elsewhere.click("Lift Cedar")
   tab.store(:local, "round", elsewhere.stored(:local, "round"), is_heard: false)
-  for step in ["Inn", "Stay"] { tab.click(step) }
+  click_each(tab, ["Inn", "Stay"])
   expect round_in(tab) == round_in(elsewhere)
 }
 
@@ -248,7 +248,7 @@ test "agreeing to leave a nest covers what another tab has since done to it" {
 
 test "agreeing to leave one nest doesn't give up another that a second tab has since begun" {
   (first, second) = tabs_with_a_question()
-  for step in ["Castle", "Leave", "Lift Alder"] { second.click(step) }
+  click_each(second, ["Castle", "Leave", "Lift Alder"])
   first.click("Leave")
   expect first.is_visible("Leave this nest?") and second.is_visible("4 lifts left")
   answer = each("Stay", "Leave")
@@ -260,7 +260,7 @@ test "agreeing to leave one nest doesn't give up another that a second tab has s
 test "a link doesn't begin its nest again if a second tab got there first" {
   (first, second) = tabs_with_a_question()
   second.visit(forge)
-  for step in ["Leave", each("Hint", "Lift Cedar")] { second.click(step) }
+  click_each(second, ["Leave", each("Hint", "Lift Cedar")])
   kept = second.stored(:local, "round")
   first.click("Leave")
   expect not first.is_visible("Leave this nest?") and first.stored(:local, "round") == kept
@@ -269,7 +269,7 @@ test "a link doesn't begin its nest again if a second tab got there first" {
 // Cedar isn't Safe in these, since Dogwood is marked on it.
 fn careful_tabs() -> (BrowserTab, BrowserTab) {
   (first, second) = (open_tab(forge), open_tab(forge))
-  for step in ["Lift Cedar", "Dogwood on Cedar", "Dismantle the nest", switch] { first.click(step) }
+  click_each(first, ["Lift Cedar", "Dogwood on Cedar", "Dismantle the nest", switch])
   (first, second)
 }
 
@@ -291,7 +291,7 @@ test "Take it takes nothing after any change by another tab, even one that it un
   (first, second) = careful_tabs()
   first.click("Take Cedar")
   steps = each("Hint", "Back to the scale", "Plan Birch,Undo", "Mill,Leave,Dismantle the nest")
-  for step in steps.split(',') { second.click(step) }
+  click_each(second, steps.split(',').list())
   (kept, shown) = (second.stored(:local, "round"), round_in(second))
   first.click("Take it")
   expect first.stored(:local, "round") == kept and round_in(first) == shown
@@ -332,7 +332,7 @@ test "a tab that has missed a turn of the switch asks, whichever way it was turn
 
 test "a tab that couldn't save the switch shows another's turn of it, and asks" {
   (first, second) = (open_tab(forge), open_tab(forge))
-  for step in ["Lift Cedar", "Dogwood on Cedar", "Dismantle the nest"] { first.click(step) }
+  click_each(first, ["Lift Cedar", "Dogwood on Cedar", "Dismantle the nest"])
   first.set_storage_full(true)
   for _ in 0..2 { first.click(switch) }
   first.set_storage_full(false)
@@ -443,7 +443,7 @@ test "with the switch on, only Take it spills the nest, and any other answer cha
 ) {
   set_time_limit(120s)
   lone = open_tab(forge, browser: "lone")
-  for step in ["Lift Cedar", "Dogwood on Cedar", "Dismantle the nest"] { lone.click(step) }
+  click_each(lone, ["Lift Cedar", "Dogwood on Cedar", "Dismantle the nest"])
   (first, second) = careful_tabs()
   for (is_second, move, answer) in steps {
     if is_over(lone) { break }
@@ -475,8 +475,8 @@ test "with the switch on, only Take it spills the nest, and any other answer cha
 test "where the browser can't save, each tab plays on by itself" {
   (first, second) = (open_tab(forge), open_tab(forge))
   first.set_storage_full(true)
-  for step in ["Lift Cedar", "Dogwood on Cedar"] { first.click(step) }
-  for step in ["Hint", "Castle", "Lift Alder"] { second.click(step) }
+  click_each(first, ["Lift Cedar", "Dogwood on Cedar"])
+  click_each(second, ["Hint", "Castle", "Lift Alder"])
   expect first.texts(css(".total")) == ["25"] and first.is_enabled("Undo")
   finish(first)
   expect first.texts(css(".awards .won")) == ["Nest moved", "Drawing adds up", "No hints"]
@@ -502,8 +502,8 @@ test "a tab that couldn't save and one that has since saved both keep their work
   first.set_storage_full(true)
   first.click("Lift Cedar")
   first.set_storage_full(false)
-  for step in ["Castle", "Lift Alder"] { second.click(step) }
-  for step in ["Dogwood on Cedar", "Lift Alder"] { first.click(step) }
+  click_each(second, ["Castle", "Lift Alder"])
+  click_each(first, ["Dogwood on Cedar", "Lift Alder"])
   expect first.texts(css(".reading h3")) == ["Cedar read 25", "Alder read 33"]
   expect first.is_visible("Your changes couldn't be saved on this device.")
   expect second.is_visible("4 lifts left")

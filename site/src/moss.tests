@@ -44,6 +44,10 @@ fn Twins.click(self, target: Str) {
   @expect_alike()
 }
 
+fn Twins.click_each(self, targets: [Str]) {
+  for target in targets { @click(target) }
+}
+
 // Lifts each stick that reads the same in both, starting with those whose loads differ.
 fn Twins.weigh(self) {
   alike = @one.sticks().filter(stick => @one.reading(stick) == @other.reading(stick))
@@ -81,7 +85,7 @@ test "twins look the same at every step, until the round is over" {
   twins.click("Hint")
   twins.weigh()
   for stick in twins.one.sticks() { twins.click("Plan {name(stick)}") }
-  for step in ["Draw Alder", "Draw Birch", "Draw Cedar", "Draw Alder", "Hint"] { twins.click(step) }
+  twins.click_each(["Draw Alder", "Draw Birch", "Draw Cedar", "Draw Alder", "Hint"])
   for tab in twins.tabs { tab.reload() }
   twins.click("Dismantle the nest")
   for stick in twins.safe_in_both() {
@@ -105,7 +109,7 @@ test "twins ask the same questions before a spill" {
   set_time_limit(120s)
   twins = Twins.open(Roof.all[each(0..8)])
   if each(false, true) { twins.weigh() }
-  for step in ["Dismantle the nest", switch] { twins.click(step) }
+  twins.click_each(["Dismantle the nest", switch])
   order = twins.safe_in_both()
 
   // The sticks that would spill either twin come first, while all that's on them is still there.
@@ -135,8 +139,8 @@ test "twins are drawn the same, with different loads on the hook" {
   set_time_limit(120s)
   twins = Twins.open(:inn)
   expect twins.one.pile.load(5) != twins.other.pile.load(5)
-  for step in ["Lift Fir", css("summary"), css(".sum:first-child"), "Hint"] { twins.click(step) }
-  for stick in ["Fir", "Alder"] { twins.click("Plan {stick}") }
+  twins.click_each(["Lift Fir", css("summary"), css(".sum:first-child"), "Hint"])
+  twins.click_each(["Plan Fir", "Plan Alder"])
   expect twins.tabs[0].count(css(".hooked.stick")) == 1 and twins.tabs[0].count(css(".sum")) == 2
   expect attributes(twins.tabs[0], "main") == attributes(twins.tabs[1], "main")
 }

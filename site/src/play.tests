@@ -1,15 +1,15 @@
 import test_tabs { css, open_blank_tab, open_tab }
 import ./testing/shown { drawing_in, question_in }
-import ./testing/steps { click_each }
+import ./testing/steps { click_each, take_each }
 
 with test_tabs
 
 test "a reload keeps the round, and gives back neither a lift nor a spill" {
   tab = open_tab("/")
-  for step in ["Lift Birch", "Alder on Birch"] { tab.click(step) }
+  click_each(tab, ["Lift Birch", "Alder on Birch"])
   tab.reload()
   expect tab.is_visible("0 lifts left") and tab.texts(css(".tally")) == ["Adds up"]
-  for step in ["Dismantle the nest", "Take Alder"] { tab.click(step) }
+  click_each(tab, ["Dismantle the nest", "Take Alder"])
   tab.reload()
   tab.click("Take Cedar")
   tab.reload()
@@ -18,7 +18,7 @@ test "a reload keeps the round, and gives back neither a lift nor a spill" {
 
 test "a shared link gives a friend the same nest, with none of the moves" {
   tab = open_tab("/?roof=mill&nest=5")
-  for step in ["Lift Birch", "Share this nest"] { tab.click(step) }
+  click_each(tab, ["Lift Birch", "Share this nest"])
   expect (tab.copied() else "").ends_with("/?roof=mill&nest=5")
   friend = open_tab("/?roof=mill&nest=5", browser: "friend")
   expect friend.texts(css(".token")) == ["A 3", "B 5", "C 9", "D 10", "E 17"]
@@ -64,13 +64,13 @@ test "a save from an earlier visit opens where it left off" {
   tab.visit("/")
   expect tab.texts(css(".reading h3")) == ["Cedar read 27", "Dogwood read 41"]
   expect tab.texts(css(".tally")) == ["Adds up", "Adds up"] and tab.is_visible("6 sticks to go")
-  for stick in ["Elm", "Fir", "Cedar", "Dogwood", "Alder", "Gorse"] { tab.click("Take {stick}") }
+  take_each(tab, ["Elm", "Fir", "Cedar", "Dogwood", "Alder", "Gorse"])
   expect tab.texts(css(".awards .won")) == ["Nest moved", "Drawing adds up"]
 }
 
 test "a link to another nest doesn't throw away the one that's being played" {
   tab = open_tab("/?roof=castle&nest=5")
-  for step in ["Lift Alder", "Hazel on Alder"] { tab.click(step) }
+  click_each(tab, ["Lift Alder", "Hazel on Alder"])
   tab.close()
   open_tab("/?roof=mill&nest=5").close()
   expect open_tab("/").texts(css(".tally")) == ["112 to find"]
@@ -79,7 +79,7 @@ test "a link to another nest doesn't throw away the one that's being played" {
 // Forge 5 has Birch (6) and Cedar (9) on Alder (2), and Dogwood (16) on Cedar.
 test "a reload leaves the scale away" {
   tab = open_tab("/?roof=forge&nest=5")
-  for step in ["Lift Cedar", "Dismantle the nest"] { tab.click(step) }
+  click_each(tab, ["Lift Cedar", "Dismantle the nest"])
   tab.reload()
   expect tab.is_visible("4 sticks to go") and open_tab("/").is_visible("4 sticks to go")
   tab.click("Take Dogwood")
@@ -88,7 +88,7 @@ test "a reload leaves the scale away" {
 
 test "a reload leaves the scale out once it's back, whether by the button or by a hint" {
   tab = open_tab("/?roof=forge&nest=5")
-  for step in ["Lift Cedar", "Dismantle the nest"] { tab.click(step) }
+  click_each(tab, ["Lift Cedar", "Dismantle the nest"])
   tab.reload()
   tab.click(each("Back to the scale", "Hint"))
   tab.reload()
@@ -99,7 +99,7 @@ test "a reload leaves the scale out once it's back, whether by the button or by 
 
 test "a new nest begins with the scale out" {
   tab = open_tab("/")
-  for step in ["Dismantle the nest", "Forge"] { tab.click(step) }
+  click_each(tab, ["Dismantle the nest", "Forge"])
   expect tab.is_visible("2 lifts left")
 }
 

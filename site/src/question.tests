@@ -3,6 +3,7 @@ import test_tabs { BrowserTab, css }
 import ./testing/devices { open_phone }
 import ./testing/nests { bakery, mark_bakery }
 import ./testing/shown { question_in, spill_question }
+import ./testing/steps { tap_each }
 
 with test_tabs
 
@@ -39,7 +40,7 @@ fn ask_and_decline(tab: BrowserTab) {
 test "a message doesn't cover the question" {
   tab = open_phone(bakery)
   mark_bakery(tab)
-  for step in each("Draw Birch,Draw Alder", "Share this nest").split(',') { tab.tap(step) }
+  tap_each(tab, each("Draw Birch,Draw Alder", "Share this nest").split(',').list())
   expect tab.is_visible(css(".toast"))
   ask_and_decline(tab)
 }

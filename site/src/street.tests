@@ -6,8 +6,8 @@ import ./testing/steps { click_each }
 with test_tabs
 
 fn clear_first_nest(tab: BrowserTab, first_steps: [Str]) {
-  for step in first_steps { tab.click(step) }
-  for step in ["Dismantle the nest", "Take Alder", "Take Birch", "Take Cedar"] { tab.click(step) }
+  click_each(tab, first_steps)
+  click_each(tab, ["Dismantle the nest", "Take Alder", "Take Birch", "Take Cedar"])
 }
 
 test "each feather has to be earned" {
@@ -36,9 +36,9 @@ test "a roof keeps its best result, whichever tab earned it" {
 
 test "leaving a nest that has been begun needs a second thought" {
   tab = open_tab("/")
-  for step in ["Castle", "Lift Juniper", "Inn", "Stay"] { tab.click(step) }
+  click_each(tab, ["Castle", "Lift Juniper", "Inn", "Stay"])
   expect tab.count(css(".stick")) == 10 and tab.is_visible("4 lifts left")
-  for step in ["Draw Juniper", "Inn", "Leave", "Draw Alder"] { tab.click(step) }
+  click_each(tab, ["Draw Juniper", "Inn", "Leave", "Draw Alder"])
   expect tab.count(css(".stick")) == 7 and tab.is_visible("3 lifts left")
   expect tab.count(css(".line")) == 0 and tab.texts(css("[aria-current=true]")) == ["Inn"]
 }
@@ -64,12 +64,12 @@ test "a reload doesn't forget a hint" {
 
 test "feathers go to the roof that earned them, and a spill earns none" {
   tab = open_tab("/?roof=forge&nest=5")
-  for step in ["Dismantle the nest", "Take Birch", "Take Dogwood", "Take Cedar"] { tab.click(step) }
+  click_each(tab, ["Dismantle the nest", "Take Birch", "Take Dogwood", "Take Cedar"])
   expect tab.count(css("nav .won")) == 0
   tab.click("Take Alder")
   expect tab.count(css("[aria-label=Forge] .won")) == 2 and tab.count(css("nav .won")) == 2
   tab.visit("/?roof=mill&nest=5")
-  for step in ["Dismantle the nest", "Take Elm", "Take Dogwood"] { tab.click(step) }
+  click_each(tab, ["Dismantle the nest", "Take Elm", "Take Dogwood"])
   expect tab.is_visible("The nest spilled") and tab.count(css(".awards")) == 0
   expect tab.count(css("[aria-label=Forge] .won")) == 2 and tab.count(css("nav .won")) == 2
 }
@@ -87,7 +87,7 @@ fn leave(tab: BrowserTab, exit: Exit) {
 test "however a nest is left, any work on it is kept until the player agrees to lose it" {
   work = each("Lift Birch", "Draw Alder,Draw Birch", "Dismantle the nest,Take Alder", "Plan Cedar")
   (tab, exit) = (open_tab("/"), each(Exit.all))
-  for step in work.split(',') { tab.click(step) }
+  click_each(tab, work.split(',').list())
   kept = tab.stored(:local, "round")
   leave(tab, exit)
   expect tab.is_visible("Leave this nest?") and tab.stored(:local, "round") == kept
@@ -110,7 +110,7 @@ test "a nest that's untouched or over is left with no question" {
     0 => tab.click("Hint")
     1 => tab.click("Dismantle the nest")
     2 => clear_first_nest(tab, ["Lift Birch"])
-    else => for step in ["Lift Birch", "Dismantle the nest", "Take Cedar"] { tab.click(step) }
+    else => click_each(tab, ["Lift Birch", "Dismantle the nest", "Take Cedar"])
   }
 
   kept = tab.stored(:local, "round")
@@ -120,7 +120,7 @@ test "a nest that's untouched or over is left with no question" {
 
 test "the question's title stands clear of its words" {
   tab = open_tab("/")
-  for step in ["Lift Birch", "Inn"] { tab.click(step) }
+  click_each(tab, ["Lift Birch", "Inn"])
   title = tab.bounding_box(css("dialog h2"))
   expect title.y + title.height <= tab.bounding_box(css("dialog p")).y
 }

@@ -18,7 +18,7 @@ fn is_scale_out(tab: BrowserTab) -> Bool { tab.count(css(".rig:not(.away)")) == 
 
 test "a hint to lift a ribbon brings the scale back" {
   tab = open_tab("/")
-  for step in ["Dismantle the nest", "Hint"] { tab.click(step) }
+  click_each(tab, ["Dismantle the nest", "Hint"])
   expect remark(tab) == "The scale is back. Lift Birch, which has a ribbon."
   expect heading(tab) == "1 lift left" and is_scale_out(tab)
   tab.click("Lift Birch")
@@ -32,7 +32,7 @@ test "a hint to lift a stick in doubt brings the scale back" {
   tab = open_tab("/?roof=forge&nest=5")
   tab.click("Lift Cedar")
   expect tab.texts(css(".total")) == ["25"]
-  for step in ["Dismantle the nest", "Hint"] { tab.click(step) }
+  click_each(tab, ["Dismantle the nest", "Hint"])
   expect remark(tab)
     == "The scale is back. Lift Alder. It isn't clear yet whether it's above or below Birch."
   expect heading(tab) == "1 lift left" and is_scale_out(tab)
@@ -48,14 +48,14 @@ test "a hint to lift says nothing of a scale that's already out" {
 
 test "a hint to take a stick says to put the scale away first, while it's out" {
   tab = open_tab("/")
-  for step in ["Lift Birch", "Alder on Birch", "Hint"] { tab.click(step) }
+  click_each(tab, ["Lift Birch", "Alder on Birch", "Hint"])
   expect remark(tab) == "{alder_is_safe} Press \"Dismantle the nest\" first."
   expect heading(tab) == "0 lifts left" and is_scale_out(tab)
-  for step in ["Dismantle the nest", "Hint"] { tab.click(step) }
+  click_each(tab, ["Dismantle the nest", "Hint"])
   expect remark(tab) == alder_is_safe and heading(tab) == "3 sticks to go"
   tab.click("Take Alder")
   expect remark(tab) == "Alder came away cleanly."
-  for step in ["Take Birch", "Take Cedar"] { tab.click(step) }
+  click_each(tab, ["Take Birch", "Take Cedar"])
   expect tab.texts(css(".awards .won")) == ["Nest moved", "Drawing adds up"]
 }
 
@@ -71,7 +71,7 @@ test "a hint says to rub out a wrong mark, and then calls the stick safe" {
 
 test "a hint leaves the scale away once a stick has been taken" {
   tab = open_tab("/")
-  for step in ["Dismantle the nest", "Take Alder", "Hint"] { tab.click(step) }
+  click_each(tab, ["Dismantle the nest", "Take Alder", "Hint"])
   expect remark(tab) == "No stick looks sure to be safe. You may have to trust to luck."
   expect heading(tab) == "2 sticks to go" and not is_scale_out(tab)
 }

@@ -7,6 +7,7 @@ import ../testing/devices { open_phone }
 import ../testing/lines { points_along }
 import ../testing/nests { bakery }
 import ../testing/shown { drawing_in }
+import ../testing/steps { click_each }
 
 with test_tabs
 
@@ -75,7 +76,7 @@ test "a gesture that's given up or interrupted draws nothing" {
 
 test "a stick counts once through any routes, and a circle is refused" {
   tab = open_tab("/")
-  for step in ["Lift Cedar", "Alder on Cedar", "Birch on Cedar"] { tab.click(step) }
+  click_each(tab, ["Lift Cedar", "Alder on Cedar", "Birch on Cedar"])
   join(tab, "Alder", "Birch")
   join(tab, "Cedar", "Alder")
   expect tab.is_visible("You've drawn Alder on Cedar, and sticks never rest in a circle.")
@@ -100,7 +101,7 @@ test "the real pile is shown only at the end, beside the drawing" {
 // Birch, Dogwood and Alder are in one column, and Birch lies on Alder.
 test "a line that has a stick in its way is drawn round it" {
   tab = open_tab("/?roof=castle&nest=13")
-  for step in ["Dismantle the nest", "Take Alder"] { tab.click(step) }
+  click_each(tab, ["Dismantle the nest", "Take Alder"])
   line = tab.bounding_box(css("[data-meaning='Birch rests on Alder'] .ink"))
   dogwood = tab.bounding_box(css(".token", text: "D 14"))
   expect line.x < dogwood.x and line.y < dogwood.y

@@ -15,10 +15,6 @@ pub fn click_if_there(tab: BrowserTab, target: Str) {
   if tab.count(target) > 0 { tab.click(target) }
 }
 
-pub fn lift_each(tab: BrowserTab, sticks: [Str]) {
-  for stick in sticks { tab.click("Lift {stick}") }
-}
-
 pub fn plan_each(tab: BrowserTab, sticks: [Str]) {
   for stick in sticks { tab.click("Plan {stick}") }
 }
