@@ -1,7 +1,7 @@
 // "Ask before a spill". Its tests with several tabs are in keeping.tests.
 import test_tabs { BrowserTab, css, open_blank_tab, open_tab, wait }
 import ./testing/devices { open_phone, scroll_to_top }
-import ./testing/nests { bakery, mark_bakery, open_marked_mill, open_misread_inn }
+import ./testing/nests { bakery, forge, mark_bakery, open_marked_mill, open_misread_inn }
 import ./testing/shown { order_in, question_in, spill_question }
 import ./testing/steps { click_each, plan_each, switch, tap_each }
 
@@ -104,7 +104,7 @@ test "following never asks, and Not yet leaves the plan and Undo alone" {
 }
 
 test "lifting never asks, a reload takes nothing, and the switch outlasts the nest" {
-  tab = open_tab("/?roof=forge&nest=5")
+  tab = open_tab(forge)
   click_each(tab, ["Dismantle the nest", switch, "Back to the scale", "Lift Cedar"])
   expect question_in(tab) == [] and tab.texts(css(".total")) == ["25"]
   click_each(tab, ["Dogwood on Cedar", "Dismantle the nest", "Take Cedar"])

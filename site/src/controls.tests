@@ -2,7 +2,7 @@
 import test_tabs { BrowserTab, css, open_blank_tab, open_tab }
 import ./rules/roofs { Roof }
 import ./testing/devices { is_on_screen, open_phone, scroll_to_foot, scroll_to_top }
-import ./testing/nests { open_marked_mill, open_misread_inn }
+import ./testing/nests { forge, open_marked_mill, open_misread_inn }
 import ./testing/shown { order_in, plan_in }
 import ./testing/steps { click_each, nudge, plan_each, switch, take_each, tap_each }
 import ./woods { Wood }
@@ -44,7 +44,7 @@ test "following the plan stops at a stick that isn't Safe, and clears the nest o
 
 // Nothing really rests on Birch here, but the reading doesn't show that.
 test "following neither takes nor skips a stick that would only have come away by luck" {
-  tab = open_tab("/?roof=forge&nest=5")
+  tab = open_tab(forge)
   click_each(tab, ["Lift Cedar", "Dogwood on Cedar"])
   plan_each(tab, ["Dogwood", "Birch", "Cedar"])
   click_each(tab, ["Dismantle the nest", "Follow the plan"])

@@ -2,50 +2,14 @@
 import test_tabs { BrowserTab, css, open_tab }
 import ./sight { Display }
 import ./testing/devices { Unzoomed }
-import ./testing/shown { drawing_in, is_over, question_in, spill_question }
+import ./testing/moves { Move, make, name_in }
+import ./testing/nests { forge }
+import ./testing/shown { drawing_in, is_over, question_in, round_in, spill_question }
 import ./testing/steps { click_each, click_if_there, switch, take_each }
-import ./woods { name }
 
 with test_tabs, Display = Unzoomed {}
 
-// With so few sticks, moves often name the same one.
-type FewSticks = Int where 0 <= it < 4
-
-type Move =
-  | choose(FewSticks)
-  | switch_scale
-  | draw(FewSticks, FewSticks)
-  | clear
-  | hint
-  | plan(FewSticks)
-  | follow
-
-const forge = "/?roof=forge&nest=5"
 const other_forge = "/?roof=forge&nest=6"
-
-// All that the page shows of the round, including whether each stick would be lifted or taken.
-fn round_in(tab: BrowserTab) -> List<Text> {
-  tab.texts(css(".step, .place, .follow:enabled"))
-    + tab.texts(css("[aria-current=true], .token, .words h2, .guidance, .awards .won, .reading"))
-    + tab.texts(css(".stick.taken, .stick.fallen, .stick[aria-label^=Lift]"))
-    + [tab.attribute(css(".diagram"), "aria-description") else ""]
-}
-
-fn make(tab: BrowserTab, move: Move) {
-  if is_over(tab) { return }
-  match move {
-    :choose(stick) => click_if_there(tab, css(".stick:not(.taken)[aria-label$={name(stick)}]"))
-    :switch_scale => click_if_there(tab, css(".controls .row > button:not(.ghost, .follow)"))
-    :draw(upper, lower) => for stick in [upper, lower] { tab.click("Draw {name(stick)}") }
-    :clear => if tab.is_enabled("Clear") { tab.click("Clear") }
-    :hint => tab.click("Hint")
-    :plan(stick) => if tab.is_enabled("Plan {name(stick)}") { tab.click("Plan {name(stick)}") }
-    :follow => {
-      click_if_there(tab, css(".follow:enabled"))
-      expect not tab.is_visible("The nest spilled")
-    }
-  }
-}
 
 // Ends the round. This order is safe in Forge 5, so the feathers then show any hint.
 fn finish(tab: BrowserTab) {
@@ -453,7 +417,7 @@ test "with the switch on, only Take it spills the nest, and any other answer cha
     expect not tab.is_visible("The nest spilled")
     is_asked = not question_in(tab).is_empty()
     if is_asked {
-      expect move is :choose(stick) and question_in(tab)[0] == "Take {name(stick)}?"
+      expect move is :choose(stick) and question_in(tab)[0] == "Take {name_in(tab, stick)}?"
       match answer {
         :take_it => tab.click("Take it")
         :not_yet => tab.click("Not yet")

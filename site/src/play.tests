@@ -1,4 +1,5 @@
 import test_tabs { css, open_blank_tab, open_tab }
+import ./testing/nests { forge }
 import ./testing/shown { drawing_in, question_in }
 import ./testing/steps { click_each, take_each }
 
@@ -76,9 +77,8 @@ test "a link to another nest doesn't throw away the one that's being played" {
   expect open_tab("/").texts(css(".tally")) == ["112 to find"]
 }
 
-// Forge 5 has Birch (6) and Cedar (9) on Alder (2), and Dogwood (16) on Cedar.
 test "a reload leaves the scale away" {
-  tab = open_tab("/?roof=forge&nest=5")
+  tab = open_tab(forge)
   click_each(tab, ["Lift Cedar", "Dismantle the nest"])
   tab.reload()
   expect tab.is_visible("4 sticks to go") and open_tab("/").is_visible("4 sticks to go")
@@ -87,7 +87,7 @@ test "a reload leaves the scale away" {
 }
 
 test "a reload leaves the scale out once it's back, whether by the button or by a hint" {
-  tab = open_tab("/?roof=forge&nest=5")
+  tab = open_tab(forge)
   click_each(tab, ["Lift Cedar", "Dismantle the nest"])
   tab.reload()
   tab.click(each("Back to the scale", "Hint"))

@@ -1,5 +1,5 @@
 import test_tabs { BrowserTab, css, open_tab }
-import ./testing/nests { bakery }
+import ./testing/nests { bakery, forge }
 import ./testing/shown { question_in }
 import ./testing/steps { click_each }
 
@@ -44,7 +44,7 @@ test "leaving a nest that has been begun needs a second thought" {
 }
 
 test "the question says what would be lost, and Escape means Stay" {
-  tab = open_tab("/?roof=forge&nest=5")
+  tab = open_tab(forge)
   click_each(tab, ["Lift Cedar", "Mill"])
   expect question_in(tab)
     == ["Leave this nest?", "Your readings, your drawing and your plan will be lost."]
@@ -63,7 +63,7 @@ test "a reload doesn't forget a hint" {
 }
 
 test "feathers go to the roof that earned them, and a spill earns none" {
-  tab = open_tab("/?roof=forge&nest=5")
+  tab = open_tab(forge)
   click_each(tab, ["Dismantle the nest", "Take Birch", "Take Dogwood", "Take Cedar"])
   expect tab.count(css("nav .won")) == 0
   tab.click("Take Alder")

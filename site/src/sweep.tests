@@ -2,9 +2,10 @@
 import test_tabs { BrowserTab, css, open_tab }
 import ./rules/round { Seed }
 import ./rules/sticks { Bundle, first_sticks }
-import ./testing/nests { bakery }
+import ./testing/moves { Move, make }
+import ./testing/nests { bakery, forge }
 import ./testing/shown { drawing_in }
-import ./testing/steps { click_each }
+import ./testing/steps { click_each, click_if_there }
 
 with test_tabs
 
@@ -26,10 +27,10 @@ test "a hint to lift a ribbon brings the scale back" {
   expect tab.count(css(".stick.waiting, .stick.hooked")) == 3
 }
 
-// Birch (6) and Cedar (9) are on Alder (2), and Dogwood (16) is on Cedar. With the scale out, the
-// hint would be to draw Cedar's load, so this also shows that it's chosen before the scale returns.
+// With the scale out, the hint would be to draw Cedar's load, so this also shows that it's chosen
+// before the scale returns.
 test "a hint to lift a stick in doubt brings the scale back" {
-  tab = open_tab("/?roof=forge&nest=5")
+  tab = open_tab(forge)
   tab.click("Lift Cedar")
   expect tab.texts(css(".total")) == ["25"]
   click_each(tab, ["Dismantle the nest", "Hint"])
@@ -90,50 +91,35 @@ test "a lesson says to start with the ribbons only until they've all been lifted
 }
 
 test "lifting a stick that has no ribbon doesn't end the advice to start with one" {
-  tab = open_tab("/?roof=forge&nest=5")
+  tab = open_tab(forge)
   tab.click("Lift Alder")
   expect tab.has_text(css(".guidance"), "Start with the ribbon.")
 }
 
-type Move = choose(Stick) | switch_scale | draw(Stick, Stick) | reload | ask | ask_and_obey
-type Moves = List<Move> where it.size <= 16
+type Sequel = nothing | reload | obey_a_hint
+
+// With two moves to a sequel, a hint is obeyed about as often as a stick is chosen at random.
+type Steps = List<(Move, Move, Sequel)> where it.size <= 10
 
 test "whatever was done before, a hint harms nothing, and can be taken at its word" (
   roof: Roof,
   seed: Seed,
-  moves: Moves,
+  steps: Steps,
 ) {
   set_time_limit(120s)
   tab = open_tab("/?roof={roof.name}&nest={seed}")
+  for (first, second, sequel) in steps {
+    for move in [first, second] {
+      click_if_there(tab, "Try another nest")
+      if move == :hint { ask(tab) } else { make(tab, move) }
+    }
+
+    if sequel == :reload { tab.reload() }
+    if sequel == :obey_a_hint { ask_and_obey(tab, roof) }
+  }
 
   // Ending with a run of hints reaches the late ones, which few random moves would.
-  for move in moves + List.filled(12, Move.ask_and_obey) {
-    if tab.is_visible("Try another nest") { tab.click("Try another nest") }
-    match move {
-      :choose(stick) => choose(tab, stick % roof.sticks)
-      :switch_scale => for button in ["Dismantle the nest", "Back to the scale"] {
-        if tab.is_visible(button) {
-          tab.click(button)
-          break
-        }
-      }
-      :draw(upper, lower) => for stick in [upper, lower] {
-        tab.click("Draw {name(stick % roof.sticks)}")
-      }
-      :reload => tab.reload()
-      :ask => ask(tab)
-      :ask_and_obey => {
-        ask(tab)
-        obey(tab, roof)
-      }
-    }
-  }
-}
-
-// The player's gesture is the same whether it will lift the stick or take it.
-fn choose(tab: BrowserTab, stick: Stick) {
-  button = css(".stick:not(.taken)[aria-label$={name(stick)}]")
-  if tab.count(button) > 0 { tab.click(button) }
+  for _ in 0..12 { ask_and_obey(tab, roof) }
 }
 
 // The readings, the sticks that have left the nest, and the drawing.
@@ -153,18 +139,20 @@ fn ask(tab: BrowserTab) {
 }
 
 // Does what the hint's words say, and no more.
-fn obey(tab: BrowserTab, roof: Roof) {
+fn ask_and_obey(tab: BrowserTab, roof: Roof) {
+  click_if_there(tab, "Try another nest")
+  ask(tab)
   hint = remark(tab)
   (readings, taken) = (tab.count(css(".reading")), tab.count(css(".stick.taken")))
   for stick in first_sticks(roof.sticks) {
     if hint.contains("Lift {name(stick)}") {
-      choose(tab, stick)
+      make(tab, :choose(stick))
       expect tab.count(css(".stick.fallen")) == 0 and tab.count(css(".stick.taken")) == taken
       expect tab.count(css(".reading")) == readings + 1
       expect tab.name_of(css(".stick.hooked")) == "Lift {name(stick)}"
     } else if hint.contains("{name(stick)} is safe to take") {
       if hint.contains("Press \"Dismantle the nest\"") { tab.click("Dismantle the nest") }
-      choose(tab, stick)
+      make(tab, :choose(stick))
       expect tab.count(css(".stick.fallen")) == 0 and tab.count(css(".stick.taken")) == taken + 1
     } else if hint.cut_text(" can have come up with {name(stick)}") is (load, some(_)) {
       for upper in first_sticks(roof.sticks).filter(it => load.contains(name(it))) {

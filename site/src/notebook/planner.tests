@@ -1,6 +1,6 @@
 import test_tabs { BoundingBox, BrowserTab, css, open_tab }
 import ../testing/devices { is_on_screen }
-import ../testing/nests { open_marked_mill, open_misread_inn }
+import ../testing/nests { forge, open_marked_mill, open_misread_inn }
 import ../testing/shown { order_in, plan_in }
 import ../testing/steps { click_each, nudge, plan_each }
 import ../woods { Wood }
@@ -24,7 +24,7 @@ test "a stick is Unsure until a card that adds up rules out its rivals" {
 }
 
 test "two sticks in doubt name each other, until a lift settles it" {
-  tab = open_tab("/?roof=forge&nest=5")
+  tab = open_tab(forge)
   click_each(tab, ["Lift Cedar", "Dogwood on Cedar"])
   plan_each(tab, ["Dogwood", "Cedar", "Alder", "Birch"])
   expect plan_in(tab) == ["Dogwood: Safe", "Cedar: Safe", "Alder: Unsure (Birch)", "Birch: Safe"]
@@ -122,7 +122,7 @@ test "a plan that outgrows the window still shows its newest verdict, and the pi
 }
 
 test "the plan shows in every tab, is work to lose, and Undo never returns a taken stick" {
-  (one, two) = (open_tab("/?roof=forge&nest=5"), open_tab("/?roof=forge&nest=5"))
+  (one, two) = (open_tab(forge), open_tab(forge))
   plan_each(one, ["Dogwood", "Cedar"])
   expect order_in(two) == ["Dogwood", "Cedar"]
   two.reload()

@@ -1,6 +1,7 @@
 import ./builder { Puzzle, build }
 import ./roofs { Roof }
 import ./round { Round, Seed }
+import ./samples { alder, birch, cedar, dogwood, elm, fir, gorse }
 
 test "with the lifts that the help asks for, every order that it allows clears the nest" (
   roof: Roof,
@@ -18,14 +19,6 @@ test "with the lifts that the help asks for, and true marks, some plan is Safe t
   set_time_limit(120s)
   expect always_has_a_safe_plan(build(roof, seed).nest, Round(roof, seed))
 }
-
-const alder = 0
-const birch = 1
-const cedar = 2
-const dogwood = 3
-const elm = 4
-const fir = 5
-const gorse = 6
 
 test "in Mill 0 the help allows just one order" {
   reader = Reader.of(build(:mill, 0).nest, [alder, dogwood])

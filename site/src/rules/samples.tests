@@ -1,7 +1,15 @@
-// Nests for the tests to share.
+// Nests, and the names of their sticks, for the tests to share.
 import ./nest { Nest }
 import ./pile { Crossing, Pile }
 import ./sticks { Stick, Weights }
+
+pub const alder = 0
+pub const birch = 1
+pub const cedar = 2
+pub const dogwood = 3
+pub const elm = 4
+pub const fir = 5
+pub const gorse = 6
 
 // Each pair is an upper stick and the one that it lies on.
 pub fn nest_of(take weights: Weights, pairs: [(Stick, Stick)]) -> Nest {

@@ -3,14 +3,7 @@ import ./pile { Crossing, Pile }
 import ./reasoner { Knowledge }
 import ./roofs { Roof }
 import ./round { Seed }
-
-const alder = 0
-const birch = 1
-const cedar = 2
-const dogwood = 3
-const elm = 4
-const fir = 5
-const gorse = 6
+import ./samples { alder, birch, cedar, dogwood, elm, fir, gorse }
 
 fn lifted_and_marked(roof: Roof, seed: Seed, lifts: [Stick], marks: [(Stick, Stick)]) -> Round {
   var round = Round(roof, seed)
@@ -66,7 +59,7 @@ test "a stick that has been taken can neither fall nor bring one down" {
   expect could_fall(round, cedar) == [] and could_fall(round, birch) == [alder, dogwood, elm]
 }
 
-// The ticket's words, with the perfect player's piles.
+// The four verdicts in README.md's words, with the perfect player's piles.
 fn slow_verdict(round: Round, known: Knowledge, stick: Stick, earlier: [Stick]) -> Verdict {
   var blocking = List<Stick>(), open = List<Stick>(), lurking = List<Stick>()
   for rival in known.sticks {

@@ -5,6 +5,9 @@ import ./steps { click_each, switch }
 // This has Alder (3 oz) on Birch (7 oz) on Cedar (12 oz). It's also the nest that "/" begins with.
 pub const bakery = "/?roof=bakery&nest=15"
 
+// This has Birch (6 oz) and Cedar (9 oz) on Alder (2 oz), and Dogwood (16 oz) on Cedar.
+pub const forge = "/?roof=forge&nest=5"
+
 // Leaves Alder Safe, the scale away and the switch on.
 pub fn mark_bakery(tab: BrowserTab) {
   click_each(tab, ["Lift Birch", "Alder on Birch", "Dismantle the nest", switch])

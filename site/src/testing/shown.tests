@@ -31,3 +31,11 @@ pub fn question_in(tab: BrowserTab) -> List<Text> { tab.texts(css("dialog h2, di
 pub fn spill_question(stick: Str, at_risk: Str) -> List<Text> {
   ["Take {stick}?", "{at_risk} could fall, going by your notebook."]
 }
+
+// All that the page shows of the round, including whether each stick would be lifted or taken.
+pub fn round_in(tab: BrowserTab) -> List<Text> {
+  tab.texts(css(".step, .place, .follow:enabled"))
+    + tab.texts(css("[aria-current=true], .token, .words h2, .guidance, .awards .won, .reading"))
+    + tab.texts(css(".stick.taken, .stick.fallen, .stick[aria-label^=Lift]"))
+    + [tab.attribute(css(".diagram"), "aria-description") else ""]
+}
