@@ -1,9 +1,9 @@
-// "Ask before a spill". Its tests with several tabs are in keeping.tests.
-import test_tabs { BrowserTab, css, open_blank_tab, open_tab, wait }
-import ./testing/devices { open_phone, scroll_to_top }
+// "Ask before a spill", in one tab. caution_tabs.tests has several, and question.tests has where
+// the question opens and how it's answered.
+import test_tabs { css, open_blank_tab, open_tab }
 import ./testing/nests { bakery, forge, mark_bakery, open_marked_mill, open_misread_inn }
 import ./testing/shown { order_in, question_in, spill_question }
-import ./testing/steps { click_each, plan_each, switch, tap_each }
+import ./testing/steps { click_each, plan_each, switch }
 
 with test_tabs
 
@@ -117,78 +117,6 @@ test "lifting never asks, a reload takes nothing, and the switch outlasts the ne
   expect tab.is_checked(switch)
   tab.click("Bakery")
   expect question_in(tab) == [] and tab.texts(css("[aria-current=true]")) == ["Bakery"]
-}
-
-test "the key that chooses a stick doesn't answer the question, and the keys alone can" {
-  tab = open_tab(bakery)
-  mark_bakery(tab)
-  tab.press_in("Take Birch", each("enter", "space"))
-  expect question_in(tab) == spill_question("Birch", "Alder") and tab.is_focused("Not yet")
-
-  // Measuring moves this test to Chromium, where a key also presses the button that gets the focus.
-  expect tab.bounding_box("Not yet").y > 0.0
-  tab.press("enter")
-  expect question_in(tab) == [] and tab.is_focused("Take Birch")
-  for key in ["enter", "tab", "enter"] { tab.press(key) }
-  expect tab.is_visible("Birch was still holding up Alder.")
-}
-
-test "a stray Enter still means Not yet after a press that didn't answer" {
-  tab = open_tab(bakery)
-  mark_bakery(tab)
-  tab.click("Take Birch")
-  tab.point_at(each("Take it", css("dialog h2")), 10.0, 10.0)
-  tab.pointer_down()
-  tab.point_at(css("dialog h2"), 10.0, 10.0)
-  tab.pointer_up()
-  expect tab.bounding_box("Not yet").y > 0.0 and tab.is_focused("Not yet")
-  tab.press("enter")
-  expect question_in(tab) == [] and tab.is_visible("3 sticks to go")
-}
-
-test "a finger answers the question" {
-  tab = open_tab(bakery)
-  mark_bakery(tab)
-  tap_each(tab, ["Take Birch", "Not yet", "Take Cedar", "Take it"])
-  expect tab.is_visible("Cedar was still holding up Alder and Birch.")
-}
-
-test "Take it opens clear of the sticks, so a double tap on one doesn't answer it" {
-  (width, height) = each((390, 620), (390, 800), (320, 520), (844, 390), (1280, 800))
-  tab = open_tab("/?roof=castle&nest=5")
-  tab.resize(width, height)
-  click_each(tab, ["Dismantle the nest", switch])
-  scroll_to_top(tab)
-  tab.hover(css("[aria-label='Take Gorse'] .tag > text", text: "32"))
-  for _ in 0..2 {
-    tab.pointer_down()
-    tab.pointer_up()
-  }
-
-  expect question_in(tab).first() == "Take Gorse?"
-  button = tab.bounding_box("Take it")
-  expect not tab.bounding_boxes(css(".stick")).any(it => it.overlaps(button))
-}
-
-test "in a small window, a slow second press leaves the question waiting" {
-  set_time_limit(120s)
-  (width, height, scroll, stick) = each((320, 454, 0.0, "Gorse"), (667, 375, 150.0, "Fir"))
-  tab = open_phone("/?roof=castle&nest=5", width, height)
-  tab.set_frame_rate(4)
-  click_each(tab, ["Dismantle the nest", switch])
-  scroll_to_top(tab)
-  tab.scroll_by(css("h1"), 0.0, scroll)
-  tab.hover(css("[aria-label='Take {stick}'] .tag > text:last-of-type"))
-  pause = each(600ms, 3s)
-  for _ in 0..2 {
-    tab.pointer_down()
-    tab.pointer_up()
-    wait(pause)
-  }
-
-  expect tab.is_visible("10 sticks to go") and question_in(tab).first() == "Take {stick}?"
-  tab.tap("Take it")
-  expect tab.is_visible("The nest spilled")
 }
 
 test "where the browser can't save, the switch still works" {

@@ -117,10 +117,3 @@ test "a nest that's untouched or over is left with no question" {
   leave(tab, each(Exit.all))
   expect not tab.is_visible("Leave this nest?") and tab.stored(:local, "round") != kept
 }
-
-test "the question's title stands clear of its words" {
-  tab = open_tab("/")
-  click_each(tab, ["Lift Birch", "Inn"])
-  title = tab.bounding_box(css("dialog h2"))
-  expect title.y + title.height <= tab.bounding_box(css("dialog p")).y
-}
