@@ -18,7 +18,6 @@ html, body, .page { background: #f1e7d3 }
 h1, h2, h3 { margin: 0; font-family: var(--font-heading); font-weight: 700 }
 h1 { font-size: 1.8rem }
 h2 { font-size: 1.35rem }
-.confirm h2 { margin-bottom: 1rem }
 
 .page { max-width: 86rem; margin: 0 auto; padding: 0.8rem 1.5rem 1.5rem; color: var(--ink) }
 .page > header { display: flex; flex-wrap: wrap; align-items: center; justify-content: space-between; gap: 0.5rem 1rem; margin-bottom: 0.8rem }
@@ -34,6 +33,7 @@ main { display: grid; grid-template-columns: clamp(24rem, 100vh - 15rem, 50%) mi
 /* In a short window it shrinks, so that it and the header and controls are at most two windows tall. */
 .scene { display: block; width: min(100%, max(18rem, (200svh - 21.5rem) * 640 / 600)); margin-inline: auto; user-select: none; -webkit-tap-highlight-color: transparent }
 
+/* 54rem is also in street.css and notebook.css, and is `widest_narrow_window` in question.stet. */
 @media (max-width: 54rem), (max-height: 25.5rem) {
   h1 { font-size: 1.4rem }
   .page { max-width: 38rem; padding: 0.6rem }

@@ -12,7 +12,7 @@ import ./notebook/notebook { Notebook }
 import ./notebook/writing
 import ./play
 import ./progress
-import ./question { Questions }
+import ./question { WithQuestions }
 import ./rules/advice { advise }
 import ./rules/builder { build }
 import ./rules/job { Job }
@@ -77,10 +77,9 @@ view Page() {
     }
   }
 
-  <div
+  <WithQuestions
     class="page light"
     on.keydown={if @listener.press(event, commands) is some(command) { run(command) }}
-    on.pointerup={sight.note_press(event)}
   >
     <header>
       <h1>"What Rests on What"</h1>
@@ -100,9 +99,7 @@ view Page() {
       <Notebook/>
     </main>
     if @shows_help { <Help on.close={@shows_help = false}/> }
-    // A press that doesn't answer the question mustn't move the focus from "Not yet".
-    <Questions on.mousedown={if play.is_asking { event.prevent_default() }}/>
     <toasts.ToastList/>
     <tooltips.Tooltips/>
-  </div>
+  </WithQuestions>
 }

@@ -83,6 +83,13 @@ test "the help opens and closes, and the shortcuts work" {
   expect tab.is_visible("How to move a stork's nest")
 }
 
+test "a shortcut works while nothing has the focus" {
+  tab = open_tab("/")
+  expect tab.count(css(":focus")) == 0
+  tab.press("?")
+  expect tab.is_visible("How to move a stork's nest")
+}
+
 test "the drawing can't be undone once the round is over" {
   tab = open_tab("/")
   click_each(tab, ["Lift Birch", "Alder on Birch", "Dismantle the nest", "Take Cedar"])

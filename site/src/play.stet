@@ -15,9 +15,6 @@ import ./sweep
 
 pub type Phase = weighing | dismantling | cleared | spilled
 
-// Whether the question before a spill is open.
-pub var is_asking = false
-
 // The reading that's on the dial.
 pub var hooked: Reading? = none
 
@@ -77,10 +74,7 @@ action ask_to_take(stick: Stick, at_risk: List<Stick>) {
   skip if running
 
   when_asked = copy keeping.times_replaced
-  @is_asking = true
-  is_agreed = await question.agrees_to_take(stick, at_risk)
-  @is_asking = false
-  if not is_agreed { return }
+  if not await question.agrees_to_take(stick, at_risk) { return }
   make_move(round => if keeping.times_replaced == when_asked { take_by_hand(edit round, stick) })
   if keeping.times_replaced != when_asked { @remark = remarks.changed_elsewhere }
 }

@@ -10,6 +10,8 @@
   --edge: 19px;
   --x: calc(var(--width) - 100% - var(--edge));
 }
+.question :global(.confirm h2) { margin-bottom: 1rem }
+
 .middle :global(.confirm) { --x: calc((var(--width) - 100%) / 2); --y: calc((var(--height) - 100%) / 2) }
 .foot :global(.confirm) { --y: calc(var(--height) - 100% - var(--edge)) }
 .head :global(.confirm) { --y: var(--edge) }

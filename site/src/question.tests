@@ -136,3 +136,12 @@ test "the notice that nothing can be saved doesn't cover the question, and outla
   ask_and_decline(tab)
   expect tab.is_visible(unsaved)
 }
+
+test "a question first opens in the middle at the width where the notebook goes beside the nest" {
+  is_wide = each(false, true)
+  tab = open_tab(bakery)
+  tab.resize(if is_wide { 865 } else { 864 }, 800)
+  click_each(tab, ["Lift Birch", "Mill"])
+  expect (tab.bounding_box(css(".notebook")).x > tab.bounding_box(css(".rooftop")).x) == is_wide
+  expect tab.count(css(".question.middle")) == if is_wide { 1 } else { 0 }
+}
