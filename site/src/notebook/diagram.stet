@@ -14,8 +14,8 @@ import ../woods { name, wood }
 // A drag belongs to the mouse or the finger that began it, and no other takes it over.
 data Drag { stick: Stick, pointer_id: Int, pointer: Point? = none }
 
-// Any narrower, and the wide paper would shrink the sticks.
-live is_phone = viewport.width < 540
+// In a window any narrower than this, the wide paper would shrink the sticks.
+live needs_tall_paper = viewport.width < 540
 
 pub view Sketchpad() {
   var picked: Stick? = none
@@ -25,7 +25,7 @@ pub view Sketchpad() {
   // A mouse's drag ends with a click, even if it was given up, and that mustn't pick the stick.
   var was_dragged = false
 
-  live picture = Layout.of(play.drawing, play.weights.size, is_phone: @is_phone)
+  live picture = Layout.of(play.drawing, play.weights.size, is_tall: @needs_tall_paper)
 
   fn pick(stick: Stick) {
     upper = @picked.take() else {
@@ -153,7 +153,7 @@ fn on_paper(event: PointerEvent, paper: Paper) -> Point {
 
 // A pile that can only be looked at.
 pub view Diagram(pile: Pile) {
-  live picture = Layout.of(pile, play.weights.size, is_phone: @is_phone)
+  live picture = Layout.of(pile, play.weights.size, is_tall: @needs_tall_paper)
 
   <svg
     class="diagram"

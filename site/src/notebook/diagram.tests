@@ -298,11 +298,11 @@ test "a swipe on blank paper scrolls, a drag from a stick draws, and a tap on a 
   scrolled = paper_top(tab)
   expect scrolled < before - 20.0 and lines(tab) == []
 
-  tray = Layout.of(Pile(), 5, is_phone: true).places
+  tray = Layout.of(Pile(), 5, is_tall: true).places
   slide(tab, tray[1], tray[0])
   expect lines(tab) == ["Birch rests on Alder"] and paper_top(tab) == scrolled
 
-  drawn = Layout.of(Pile.of([Crossing { upper: 1, lower: 0 }]), 5, is_phone: true).places
+  drawn = Layout.of(Pile.of([Crossing { upper: 1, lower: 0 }]), 5, is_tall: true).places
   tab.finger_down(css(".sketchpad"), drawn[0].x, (drawn[0].y + drawn[1].y) / 2.0)
   tab.finger_up()
   expect lines(tab) == []

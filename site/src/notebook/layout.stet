@@ -22,8 +22,9 @@ pub data Paper { width: F64, height: F64, tray_columns: Size }
 
 const wide_paper = Paper { width: 500.0, height: 250.0, tray_columns: 10 }
 
-// These are all one shape, so that the cards below stay put as the drawing changes.
-const phone_papers = [
+// These are for narrow windows. They're all one shape, so that the cards below stay put as the
+// drawing changes.
+const tall_papers = [
   Paper { width: 282.0, height: 235.0, tray_columns: 5 },
   Paper { width: 342.0, height: 285.0, tray_columns: 6 },
   Paper { width: 420.0, height: 350.0, tray_columns: 8 },
@@ -34,11 +35,11 @@ const phone_papers = [
 pub data Line { key crossing: Crossing, points: List<Point> }
 pub data Layout { paper: Paper, tray_top: F64, places: List<Point>, lines: List<Line> }
 
-pub fn Layout.of(pile: Pile, count: Size, is_phone: Bool = false) -> Layout {
+pub fn Layout.of(pile: Pile, count: Size, is_tall: Bool = false) -> Layout {
   sticks = first_sticks(count)
   loose = sticks.filter(stick => not pile.crossings.any(c => c.upper == stick or c.lower == stick))
   rows = rows_of(pile, sticks.filter(stick => not loose.has(stick)))
-  paper = if is_phone { smallest_paper(rows, loose.size) } else { wide_paper }
+  paper = if is_tall { smallest_paper(rows, loose.size) } else { wide_paper }
   room = paper.tray_top(loose.size)
   gap = row_gap(room, rows.size)
 
@@ -75,12 +76,12 @@ fn row_gap(room: F64, rows: Size) -> F64 {
 
 // The first on which the rows needn't zigzag, and a line can pass between any two sticks.
 fn smallest_paper(rows: [List<Stick>], loose: Size) -> Paper {
-  fitting = phone_papers.first_where(paper => {
+  fitting = tall_papers.first_where(paper => {
     row_gap(paper.tray_top(loose), rows.size) > zigzag_gap
       and rows.all(row => F64(row.size) * (token_width + 17.0) <= paper.width)
   })
 
-  fitting else phone_papers[phone_papers.size - 1]
+  fitting else tall_papers[tall_papers.size - 1]
 }
 
 pub fn Layout.stick_at(self, point: Point) -> Stick? {

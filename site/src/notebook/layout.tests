@@ -4,8 +4,8 @@ import ../rules/round { Seed }
 import ../testing/lines { points_along }
 
 fn expect_readable(pile: Pile, count: Size = 10) {
-  for is_phone in [false, true] {
-    expect_laid_out(pile, Layout.of(pile, count, is_phone: is_phone))
+  for is_tall in [false, true] {
+    expect_laid_out(pile, Layout.of(pile, count, is_tall: is_tall))
   }
 }
 
@@ -80,7 +80,7 @@ test "a line to a stick far below doesn't seem to end on one in between" {
 // bit of `breaks` starts a new row.
 test "there's a way between any two sticks, however the rows are filled" {
   set_time_limit(120s)
-  (used, part, is_phone) = (each(2..=10), each(0..8), each(false, true))
+  (used, part, is_tall) = (each(2..=10), each(0..8), each(false, true))
   for breaks in 1..(1 << (used - 1)) {
     if breaks % 8 != part { continue }
     var crossings = List<Crossing>(), below = 0, start = 0
@@ -91,7 +91,7 @@ test "there's a way between any two sticks, however the rows are filled" {
 
     pile = Pile.of(crossings)
     for count in [used, used + 1, used + 6, used + 7].filter(it => it <= 10) {
-      layout = Layout.of(pile, count, is_phone: is_phone)
+      layout = Layout.of(pile, count, is_tall: is_tall)
       for upper in first_sticks(used) {
         for lower in first_sticks(used).filter(it => pile.rests_on(upper, it)) {
           line = route(Crossing { upper, lower }, layout.places, layout.paper.width, [])
