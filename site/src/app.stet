@@ -37,7 +37,7 @@ claim never uses Save.replayed except [keeping.saved_round]
 // just agreed to take that very stick. The only other move that takes one is following the plan,
 // which never spills the nest.
 claim before play.take_by_hand(_, stick) {
-  caution.is_called_for returned false
+  caution.should_ask_before_a_spill returned false
     or could_fall(_, stick) returned []
     or question.agrees_to_take(stick, _) returned true
 }

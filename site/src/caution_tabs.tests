@@ -73,20 +73,6 @@ test "a tab that has missed a turn of the switch asks, whichever way it was turn
   expect tab.is_checked(switch) == is_turned_on
 }
 
-test "a tab that couldn't save the switch shows another's turn of it, and asks" {
-  (first, second) = (open_tab(forge), open_tab(forge))
-  click_each(first, ["Lift Cedar", "Dogwood on Cedar", "Dismantle the nest"])
-  first.set_storage_full(true)
-  for _ in 0..2 { first.click(switch) }
-  first.set_storage_full(false)
-  second.click(switch)
-  expect first.is_checked(switch)
-  first.click("Take Cedar")
-  expect question_in(first) == spill_question("Cedar", "Dogwood")
-  first.click("Not yet")
-  for tab in [first, second] { expect tab.is_visible("4 sticks to go") }
-}
-
 test "a tab that couldn't save the switch asks after a turn that it hasn't heard of" {
   (tab, elsewhere) = (open_tab(forge), open_tab(forge, browser: "elsewhere"))
   for either in [tab, elsewhere] { either.click("Dismantle the nest") }

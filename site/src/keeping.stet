@@ -65,7 +65,7 @@ fn forget_replaced_round() {
 }
 
 // After a failed save, the slot hears no other tab. If one has saved since, their rounds have
-// parted, and this tab's mustn't replace that one.
+// parted, and this tab's mustn't replace that one. caution.stet compares this with the others.
 fn save_round() {
   stored = Storage.get(:local, save_key)
   if @save_slot.has_failed and stored is not none and stored != @last_stored { return }

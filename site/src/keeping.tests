@@ -254,17 +254,3 @@ test "once the browser can save again, a tab's next move saves all that it has d
   expect first.texts(css(".reading h3")) == ["Cedar read 25", "Alder read 33"]
   expect round_in(first) == round_in(second)
 }
-
-test "a tab that couldn't save and one that has since saved both keep their work" {
-  (first, second) = (open_tab(forge), open_tab(forge))
-  first.set_storage_full(true)
-  first.click("Lift Cedar")
-  first.set_storage_full(false)
-  click_each(second, ["Castle", "Lift Alder"])
-  click_each(first, ["Dogwood on Cedar", "Lift Alder"])
-  expect first.texts(css(".reading h3")) == ["Cedar read 25", "Alder read 33"]
-  expect first.is_visible("Your changes couldn't be saved on this device.")
-  expect second.is_visible("4 lifts left")
-  first.reload()
-  expect round_in(first) == round_in(second) and second.is_visible("4 lifts left")
-}

@@ -51,7 +51,7 @@ pub fn choose(stick: Stick) {
     :dismantling => {
       // This goes by what could fall, since to ask only before a real spill would give away the
       // pile.
-      at_risk = if caution.is_called_for() { could_fall(round, stick) } else { [] }
+      at_risk = if caution.should_ask_before_a_spill() { could_fall(round, stick) } else { [] }
       if at_risk.is_empty() { take_by_hand(edit round, stick) } else { ask_to_take(stick, at_risk) }
     }
     :cleared | :spilled => return

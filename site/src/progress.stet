@@ -18,6 +18,8 @@ fn Best.record(edit self, roof: Roof, feathers: Int) {
   @by_roof[roof.name] = max(feathers, @on(roof))
 }
 
+// After a failed save, this tab's feathers are saved with the next that it wins, unless another tab
+// has saved some first. Then they're lost at a reload. caution.stet compares this with the others.
 live best = storage.slot("best", Best {})
 
 pub fn feathers_on(roof: Roof) -> Int { @best.value.on(roof) }
