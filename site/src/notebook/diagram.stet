@@ -1,7 +1,7 @@
 // A picture of a pile. In the player's own, sticks can be joined by a drag or by choosing two.
-import browser
 import viewport
-import ./layout { Layout, Line, Paper, token_height, token_width }
+import ./gesture { joining, on_paper }
+import ./layout { Layout, Line, token_height, token_width }
 import ./pencil
 import ./writing
 import ../play
@@ -10,78 +10,22 @@ import ../rules/pile { Pile }
 import ../rules/sticks { Stick }
 import ../woods { name, wood }
 
-// `pointer` is none until the pointer has left the stick, since till then this may be a click.
-// A drag belongs to the mouse or the finger that began it, and no other takes it over.
-data Drag { stick: Stick, pointer_id: Int, pointer: Point? = none }
-
 // In a window any narrower than this, the wide paper would shrink the sticks.
 live needs_tall_paper = viewport.width < 540
 
 pub view Sketchpad() {
-  var picked: Stick? = none
-  var drag: Drag? = none
   var hover: Point? = none
 
-  // A mouse's drag ends with a click, even if it was given up, and that mustn't pick the stick.
-  var was_dragged = false
-
   live picture = Layout.of(play.drawing, play.weights.size, is_tall: @needs_tall_paper)
-
-  fn pick(stick: Stick) {
-    upper = @picked.take() else {
-      @picked = stick
-      return
-    }
-
-    if upper != stick { pencil.toggle(upper, stick) }
-  }
-
-  fn is_stray(event: PointerEvent) -> Bool { @drag is some(held) and held.pointer_id != event.id }
-
-  fn grab(stick: Stick, event: PointerEvent) {
-    if event.button != 0 or is_stray(event) or is_second_finger(event) { return }
-    @drag = Drag { stick, pointer_id: event.id }
-    @was_dragged = false
-  }
-
-  fn follow(event: PointerEvent) {
-    if is_stray(event) { return }
-    held = @drag else return
-    pointer = on_paper(event, @picture.paper)
-    if held.pointer is none and @picture.stick_at(pointer) == held.stick { return }
-    @drag = Drag { ..held, pointer }
-    @picked = none
-  }
-
-  fn release(event: PointerEvent) {
-    if is_stray(event) { return }
-    held = @drag.take() else return
-    pointer = held.pointer else return
-    @was_dragged = true
-    if @picture.stick_at(pointer) is some(lower) and lower != held.stick {
-      pencil.toggle(held.stick, lower)
-    }
-  }
-
-  fn cancel() {
-    if @drag.take() is not none { @was_dragged = true }
-    @picked = none
-  }
-
-  // A touch is the browser's to scroll or zoom with, unless it's a drag. Two that move are a pinch.
-  fn hold_page_still(handle: EventHandle) {
-    if @drag is none { return }
-    move = browser.event_of(handle)?.as<TouchEvent>() else return
-    if move.changed_touches.size > 1 { cancel() } else { move.prevent_default() }
-  }
+  live hand = joining(@picture, on.join: pencil.toggle(value.upper, value.lower))
 
   fn rub_out(point: Point) {
-    cancel()
+    @hand.give_up()
     if @picture.line_at(point) is some(crossing) { writing.redraw(play.drawing.without(crossing)) }
   }
 
   aimed_at = if @hover is some(point) { @picture.line_at(point) } else { none }
-  target = if @drag?.pointer is some(pointer) { @picture.stick_at(pointer) } else { none }
+  target = if @hand.drag?.pointer is some(pointer) { @picture.stick_at(pointer) } else { none }
 
   <svg
     class="diagram sketchpad"
@@ -89,11 +33,11 @@ pub view Sketchpad() {
     role="group"
     aria-label="Your drawing"
     aria-description={describe_all(@picture)}
-    on.pointermove={follow(event)}
-    on.pointerup={release(event)}
-    on.pointercancel={if @drag?.pointer_id == event.id { cancel() }}
-    on.touchmove={hold_page_still(event.handle)}
-    on.keydown.escape={cancel()}
+    on.pointermove={@hand.follow(event)}
+    on.pointerup={@hand.release(event)}
+    on.pointercancel={@hand.lose_pointer(event)}
+    on.touchmove={@hand.hold_page_still(event.handle)}
+    on.keydown.escape={@hand.give_up()}
   >
     // The paper hears the clicks on lines, since margins of their own would cover each other.
     <rect
@@ -110,7 +54,7 @@ pub view Sketchpad() {
     for line in @picture.lines {
       <Stroke line={line} class.aimed={aimed_at == line.crossing}/>
     }
-    if @drag is some(held) and held.pointer is some(to) {
+    if @hand.drag is some(held) and held.pointer is some(to) {
       from = @picture.places[held.stick]
       <path class="pending" d="M {from.x} {from.y} L {to.x} {to.y}"/>
     }
@@ -123,32 +67,24 @@ pub view Sketchpad() {
         role="button"
         tabindex="0"
         aria-label="Draw {name(stick)}"
-        aria-pressed={@picked == stick}
-        on.pointerdown={grab(stick, event)}
+        aria-pressed={@hand.picked == stick}
+        on.pointerdown={@hand.grab(stick, event)}
+        // With this beside on.pointerdown, Stet has the stick capture the pointer, so that a drag
+        // is still heard outside the picture. The moves bubble up to the <svg>.
         on.pointermove={}
-        on.click={if not replace(edit @was_dragged, false) { pick(stick) }}
-        on.keydown.enter={if not event.repeat { pick(stick) }}
-        on.keydown.space.prevent={if not event.repeat { pick(stick) }}
+        on.click={@hand.click(stick)}
+        on.keydown.enter={if not event.repeat { @hand.pick(stick) }}
+        on.keydown.space.prevent={if not event.repeat { @hand.pick(stick) }}
       />
     }
   </svg>
   <p class="caption" aria-live="polite">
-    if @picked is some(upper) {
+    if @hand.picked is some(upper) {
       "{name(upper)} rests on… Choose the stick beneath it."
     } else {
       "Drag a stick onto one it rests on. Click a line to erase it."
     }
   </p>
-}
-
-// It's half of a pinch, wherever the first is.
-fn is_second_finger(event: PointerEvent) -> Bool {
-  event.touch and browser.event_of(event.handle)?.as<browser.PointerEvent>()?.is_primary == false
-}
-
-// The event's element has to be the size of the whole picture.
-fn on_paper(event: PointerEvent, paper: Paper) -> Point {
-  Point { x: event.x * paper.width / event.width, y: event.y * paper.height / event.height }
 }
 
 // A pile that can only be looked at.
