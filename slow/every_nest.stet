@@ -1,4 +1,4 @@
-// Tries every nest that a link can name. It takes about 40 minutes on four cores, so the gate
+// Tries every nest that a link can name. It takes about 40 minutes on four cores, so `stet test`
 // doesn't run it. Run it after any change to the builder, the clues, the sweep, the verdicts or the
 // help's rule:
 //

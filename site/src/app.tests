@@ -1,6 +1,8 @@
 // The first nest has Alder (3 oz) on Birch (7 oz), and both of those on Cedar (12 oz).
 import test_tabs { css, open_tab }
-import ./testing/steps { click_each }
+import ./testing/nests { forge }
+import ./testing/shown { drawing_in, plan_in }
+import ./testing/steps { click_each, plan_each }
 
 with test_tabs
 
@@ -29,6 +31,22 @@ test "taking the sticks from the top clears the nest, and leads to the next roof
   expect tab.count(css(".moved")) == 3 and tab.count(css(".stork")) == 1
   tab.click("On to the Forge")
   expect tab.count(css(".stick")) == 4 and tab.is_visible("2 lifts left")
+}
+
+// README.md shows these moves, so change the two together.
+test "the nest in README.md plays as it's shown" {
+  tab = open_tab(forge)
+  expect tab.texts(css(".token")) == ["A 2", "B 6", "C 9", "D 16"]
+  expect tab.is_visible("2 lifts left") and tab.name_of(css(".stick:has(.ribbon)")) == "Lift Cedar"
+  click_each(tab, ["Lift Cedar", "Dogwood on Cedar"])
+  expect tab.texts(css(".tally")) == ["Adds up"] and drawing_in(tab) == "Dogwood rests on Cedar"
+  click_each(tab, ["Lift Alder", "Birch on Alder", "Cedar on Alder"])
+  expect tab.texts(css(".reading h3")) == ["Cedar read 25", "Alder read 33"]
+  expect tab.texts(css(".tally")) == ["Adds up", "Adds up"]
+  plan_each(tab, ["Dogwood", "Cedar", "Birch", "Alder"])
+  expect plan_in(tab) == ["Dogwood: Safe", "Cedar: Safe", "Birch: Safe", "Alder: Safe"]
+  click_each(tab, ["Dismantle the nest", "Follow the plan"])
+  expect tab.is_visible("You moved 4 sticks with 2 lifts.") and tab.count(css(".awards .won")) == 3
 }
 
 test "taking a burdened stick spills the nest" {
