@@ -1,5 +1,5 @@
 // Checks the player's reasoning about a stick. It knows only what the player does.
-import ./doubts { can_imagine, gives, is_possible }
+import ./doubts { can_imagine, is_possible }
 import ./evidence { clues_of }
 import ./job { Job }
 import ./nest { Reading }
@@ -136,7 +136,6 @@ fn at_fault(round: Round, stick: Stick, rivals: [Stick], fault: Fault) -> List<S
       rivals.filter(rival => not readings.any(card => rules_out(round, card, rival, stick)))
     :could_be_on_it => {
       known = clues_of(round.job)
-      prove gives(round.job.hidden(), weights, readings)
       rivals.filter(rival => can_imagine(weights, readings, known, rival, stick))
     }
   }
